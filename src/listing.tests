@@ -1,0 +1,39 @@
+fn refusal(text: Str) -> Text {
+  _ = parse(text) catch bad { return bad.message() }
+  "accepted"
+}
+
+test "comments, blank lines, chains and lines in any order" {
+  text = "# An amide\r\nbonds 1-2-3\r\n\r\natoms O\tC  # so far\r\natoms N:\r\nname An  amide\r\ncharge +1"
+  expect parse(text) == Listing {
+    name: "An amide",
+    atoms: [:oxygen, :carbon, :nitrogen_pair],
+    bonds: [Bond { from: 0, to: 1 }, Bond { from: 1, to: 2 }],
+    charge: 1,
+  }
+}
+
+test "what's written is read back" (kinds: List<Atom>, pairs: List<(u16, u16)>, charge: Int) {
+  symbols = kinds.map(atom => atom.symbol).join(" ")
+  bonds = pairs.map(((from, to)) => Bond { from, to })
+  chains = bonds.map(bond => "{bond.from + 1}-{bond.to + 1}").join(" ")
+  expect parse("atoms {symbols}\nbonds {chains}\ncharge {charge}")
+    == Listing { atoms: kinds, bonds, charge }
+}
+
+test refusal {
+  "\natom C"           => "line 2: expected name, atoms, bonds or charge, but found 'atom'"
+  "atoms C H"          => "line 1: 'H' isn't one of the atoms C B N N: O O: S S: F Cl"
+  "charge 1.5"         => "line 1: expected one whole number for the charge, but found '1.5'"
+  "charge 1 2"         => "line 1: expected one whole number for the charge, but found '1 2'"
+  "charge"             => "line 1: expected one whole number for the charge, but found ''"
+  "charge 1\ncharge 1" => "line 2: the charge is given twice"
+  "name a\nname b"     => "line 2: the name is given twice"
+  "name # none"        => "line 1: the name is blank"
+}
+
+test "a chain needs two or more numbers from 1" {
+  word = each("1", "1-", "-1", "0-1", "1--2", "1=2", "1-2,", "C1-C2", "1-9223372036854775807")
+  expect refusal("bonds 1-2 {word}")
+    == "line 1: expected atom numbers from 1, as in 1-2 or 1-2-3, but found '{word}'"
+}
