@@ -4,7 +4,7 @@
 // The x of an orbital's energy α + xβ, in billionths. β is negative, so deeper is more stable.
 pub type Depth = Int
 
-pub const depth_per_beta = 1_000_000_000
+const depth_per_beta = 1_000_000_000
 
 // Rounding leaves equal energies slightly apart, so a millionth of β counts as no difference.
 const same_level_within = 1000
@@ -32,6 +32,12 @@ pub type Filling { pub readonly depths: List<Depth>, pub readonly electrons: Lis
       if (@depths[i] - @depths[j]).abs() <= 1000 { @electrons[i] - @electrons[j] < 2 }
     }
   }
+
+pub fn depth_of(betas: F64) -> Depth {
+  (betas * F64(depth_per_beta)).round().to_int() else panic("an energy is only a few β")
+}
+
+pub fn in_betas(depth: Depth) -> F64 { F64(depth) / F64(depth_per_beta) }
 
 pub fn Level.size(self) -> Size { @end - @start }
 
@@ -95,4 +101,11 @@ pub fn Filling.levels(self) -> List<Level> {
 
 pub fn Filling.electrons_in(self, level: Level) -> [Occupancy] {
   @electrons[level.start..level.end]
+}
+
+// The x of the electrons' total energy, nα + xβ.
+pub fn Filling.total_depth(self) -> Depth {
+  var total = 0
+  for at, depth in @depths { total += @electrons[at] * depth }
+  total
 }

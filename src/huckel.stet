@@ -1,0 +1,52 @@
+// One round of the Hückel method: build the matrix, find its orbitals, fill them, and see where
+// that puts the electrons. Energies are in units of β, measured from α.
+import ./eigen { Eigenpair, Matrix }
+import ./filling { Filling }
+import ./molecule { Molecule }
+
+// Where the π electrons are: a net charge for each atom, and a π bond order for each bond.
+pub data Density { charges: List<F64>, orders: List<F64> }
+
+pub data Solution { filling: Filling, density: Density }
+
+// The textbook matrix, which depends only on the kinds of atom and which are bonded.
+pub fn plain_matrix(molecule: Molecule) -> Matrix {
+  var matrix = eigen.zeros(molecule.atoms.size)
+  for at, atom in molecule.atoms { matrix[at][at] = atom.h }
+  for bond in molecule.bonds {
+    k = molecule.atoms[bond.from].k * molecule.atoms[bond.to].k
+    matrix[bond.from][bond.to] = k
+    matrix[bond.to][bond.from] = k
+  }
+
+  matrix
+}
+
+pub fn solve(molecule: Molecule, take matrix: Matrix) -> Solution {
+  require matrix.size == molecule.atoms.size
+  claim result.filling.electrons.sum()
+    == molecule.atoms.sum(atom => atom.electrons) - molecule.charge
+
+  orbitals = eigen.decompose(matrix)
+  filled =
+    filling.fill(orbitals.map(orbital => filling.depth_of(orbital.value)), molecule.electrons)
+  Solution { density: density_of(molecule, orbitals, filled), filling: filled }
+}
+
+fn density_of(molecule: Molecule, orbitals: [Eigenpair], filled: Filling) -> Density {
+  var charges = molecule.atoms.map(atom => F64(atom.electrons))
+  var orders = List.filled(molecule.bonds.size, 0.0)
+  for level in filled.levels() {
+    // Any mix of a level's orbitals is as good as the one that we found. Only an even share of its
+    // electrons gives the same density for every mix.
+    share = F64(filled.electrons_in(level).sum()) / F64(level.size())
+    for orbital in orbitals[level.start..level.end] {
+      for at, weight in orbital.vector { charges[at] -= share * weight * weight }
+      for at, bond in molecule.bonds {
+        orders[at] += share * orbital.vector[bond.from] * orbital.vector[bond.to]
+      }
+    }
+  }
+
+  Density { charges, orders }
+}
