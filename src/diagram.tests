@@ -1,0 +1,39 @@
+fn drawn(betas: [F64], electrons: Size) -> List<Text> {
+  draw(filling.fill(betas.map(filling.depth_of), electrons)).lines()[1..].map(line => "{line}")
+}
+
+test "a half-filled level" {
+  expect drawn([2.0, 1e-16, -1e-9, -2.0], 4) == [
+    "  α - 2.000β     ────     lowest empty",
+    "  α + 0.000β  ─↑──  ─↑──  partly filled",
+    "  α + 2.000β     ─↑↓─     highest full",
+    "  The electrons' energies add up to 4α + 4.000β.",
+    "  Open shell, with 2 unpaired electrons.",
+  ]
+}
+
+test "levels that nearly tie get the places that tell them apart" {
+  expect drawn([1.00002, 1.0], 2) == [
+    "  α + 1.00000β  ────  lowest empty",
+    "  α + 1.00002β  ─↑↓─  highest full",
+    "  The electrons' energies add up to 2α + 2.000β.",
+    "  Closed shell, with a gap of 0.00002|β| to the lowest empty level.",
+  ]
+}
+
+test "no gap is given where there's none" {
+  expect drawn([1.0, -1.0], 0).last() == "  Every orbital is empty."
+  expect drawn([1.0, -1.0], 4).last() == "  Every orbital is full."
+}
+
+test "there's an arrow for each electron, and a line for each orbital" (steps: List<u16>, n: u8) {
+  var depths: List<Depth> = [0]
+  for step in steps { depths.push(depths[depths.size - 1] - step) }
+  electrons = Int(n) % (2 * depths.size + 1)
+  text = draw(filling.fill(depths, electrons))
+  expect text.count("↑") + text.count("↓") == electrons
+  expect text.count(" ─") == depths.size
+
+  energies = text.lines().filter(line => line.contains("─")).map(line => line.cut_text("β").0)
+  expect Set.of(energies).size == energies.size
+}
