@@ -15,5 +15,10 @@ pub fn rounded(x: F64, places: Places = usual_places) -> F64 {
 
 pub fn fixed(x: F64, places: Places = usual_places) -> Text { rounded(x, places).to_fixed(places) }
 
+pub fn signed(x: F64) -> Text {
+  if rounded(x) > 0.0 { "+{fixed(x)}" } else { fixed(x) }
+}
+
+expect [0.25, 1e-5, -0.25].map(signed) == ["+0.250", "0.000", "-0.250"]
 expect fixed(0.0625 - 1e-12) == fixed(0.0625 + 1e-12)
 expect fixed(-1e-5) == "0.000"

@@ -2,12 +2,20 @@
 // that puts the electrons. Energies are in units of β, measured from α.
 import ./eigen { Eigenpair, Matrix }
 import ./filling { Filling }
-import ./molecule { Molecule }
+import ./molecule { Bond, Molecule }
 
 // Where the π electrons are: a net charge for each atom, and a π bond order for each bond.
 pub data Density { charges: List<F64>, orders: List<F64> }
 
 pub data Solution { filling: Filling, density: Density }
+
+// In ångströms for each unit of π bond order, from Coulson and Gołębiewski.
+const shortening = 0.18
+
+// In ångströms.
+pub fn bond_length(molecule: Molecule, bond: Bond, order: F64) -> F64 {
+  molecule.atoms[bond.from].radius + molecule.atoms[bond.to].radius - shortening * order
+}
 
 // The textbook matrix, which depends only on the kinds of atom and which are bonded.
 pub fn plain_matrix(molecule: Molecule) -> Matrix {

@@ -23,11 +23,52 @@ test "benzene, from a file or from standard input" with scenarios {
       The electrons' energies add up to 6α + 8.000β.
       Closed shell, with a gap of 2.000|β| to the lowest empty level.
 
+    Bond strengths (0 is a single bond, and 1 a double bond)
+      bond   π order   length
+      C1-C2    0.667  1.397 Å  █████████████
+      C2-C3    0.667  1.397 Å  █████████████
+      C3-C4    0.667  1.397 Å  █████████████
+      C4-C5    0.667  1.397 Å  █████████████
+      C5-C6    0.667  1.397 Å  █████████████
+      C6-C1    0.667  1.397 Å  █████████████
+
+    Most electron-rich sites: all alike
+      rank  atom  charge  π electrons
+         1  C1     0.000        1.000
+         1  C2     0.000        1.000
+         1  C3     0.000        1.000
+         1  C4     0.000        1.000
+         1  C5     0.000        1.000
+         1  C6     0.000        1.000
+
     """
 
   with_tool(() => {
     expect run_command("benzene") == CommandResult { stdout: expected }
     expect run_command("", input: benzene) == CommandResult { stdout: expected }
+  })
+}
+
+test "the ends of the allyl anion are its richest sites" with scenarios {
+  expected = """
+    Most electron-rich sites: C1, C3
+      rank  atom  charge  π electrons
+         1  C1    -0.500        1.500
+         1  C3    -0.500        1.500
+         3  C2     0.000        1.000
+
+    """
+
+  with_tool(() => {
+    expect run_command("", input: "atoms C C C\nbonds 1-2-3\ncharge -1").stdout.ends_with(expected)
+  })
+}
+
+test "a bond that its electrons weaken has no bar, and a lone atom has no bonds" with scenarios {
+  with_tool(() => {
+    bicycle = run_command("--charge -2", input: "atoms C C C C\nbonds 1-2-3-4-1 1-3").stdout
+    expect bicycle.contains("C1-C3   -0.379  1.585 Å\n")
+    expect not run_command("", input: "atoms C").stdout.contains("Bond")
   })
 }
 
