@@ -12,6 +12,14 @@ pub data Solution { filling: Filling, density: Density }
 // In ångströms for each unit of π bond order, from Coulson and Gołębiewski.
 const shortening = 0.18
 
+// How far an atom's level sinks for each unit of positive charge: Streitwieser's ω.
+const omega = 1.4
+
+// A bond's k holds at benzene's bond order, and falls by a factor of e for each `decay_length` that
+// the bond is longer than that, as in Longuet-Higgins and Salem.
+const reference_order = 2.0 / 3.0
+const decay_length = 0.3106
+
 // In ångströms.
 pub fn bond_length(molecule: Molecule, bond: Bond, order: F64) -> F64 {
   molecule.atoms[bond.from].radius + molecule.atoms[bond.to].radius - shortening * order
@@ -29,6 +37,23 @@ pub fn plain_matrix(molecule: Molecule) -> Matrix {
 
   matrix
 }
+
+// The matrix for electrons that are spread as `density` says. A positive atom holds its electrons
+// more tightly, and a shorter bond shares them more strongly.
+pub fn matrix_for(molecule: Molecule, density: Density) -> Matrix {
+  var matrix = plain_matrix(molecule)
+  for at, charge in density.charges { matrix[at][at] += omega * charge }
+  for at, bond in molecule.bonds {
+    stretch =
+      bond_length(molecule, bond, density.orders[at]) - bond_length(molecule, bond, reference_order)
+    matrix[bond.from][bond.to] *= (-stretch / decay_length).exp()
+    matrix[bond.to][bond.from] = matrix[bond.from][bond.to]
+  }
+
+  matrix
+}
+
+pub fn solve_plain(molecule: Molecule) -> Solution { solve(molecule, plain_matrix(molecule)) }
 
 pub fn solve(molecule: Molecule, take matrix: Matrix) -> Solution {
   require matrix.size == molecule.atoms.size

@@ -1,9 +1,7 @@
 import ./samples { are_near, azulene, benzyl, chain, molecule_of, naphthalene, ring }
 
-fn plain(molecule: Molecule) -> Solution { solve(molecule, plain_matrix(molecule)) }
-
 fn total_energy(molecule: Molecule) -> Text {
-  filling.in_betas(plain(molecule).filling.total_depth()).to_fixed(3)
+  filling.in_betas(solve_plain(molecule).filling.total_depth()).to_fixed(3)
 }
 
 test "the textbooks' π energies" {
@@ -18,9 +16,9 @@ test "the textbooks' π energies" {
 }
 
 test "the textbooks' bond orders" {
-  expect are_near(plain(chain(4)).density.orders, [0.894, 0.447, 0.894], 0.0005)
+  expect are_near(solve_plain(chain(4)).density.orders, [0.894, 0.447, 0.894], 0.0005)
   expect are_near(
-    plain(naphthalene()).density.orders,
+    solve_plain(naphthalene()).density.orders,
     [0.725, 0.603, 0.725, 0.555, 0.555, 0.725, 0.603, 0.725, 0.555, 0.555, 0.518],
     0.0005,
   )
@@ -28,17 +26,21 @@ test "the textbooks' bond orders" {
 
 test "the textbooks' charges" {
   expect are_near(
-    plain(benzyl(1)).density.charges,
+    solve_plain(benzyl(1)).density.charges,
     [0.0, 1.0, 0.0, 1.0, 0.0, 1.0, 4.0].map(sevenths => sevenths / 7.0),
     1e-12,
   )
-  expect are_near(plain(azulene()).density.charges[..4], [-0.173, -0.047, -0.173, -0.027], 0.0005)
+  expect are_near(
+    solve_plain(azulene()).density.charges[..4],
+    [-0.173, -0.047, -0.173, -0.027],
+    0.0005,
+  )
 }
 
 test "a carbonyl group, worked by hand" {
   // The levels are h/2 ± √(h²/4 + k²), with h = 0.97 and k = 1.06.
   root = (0.485 * 0.485 + 1.06 * 1.06).sqrt()
-  solved = plain(molecule_of("C O", "1-2"))
+  solved = solve_plain(molecule_of("C O", "1-2"))
   expect are_near(solved.filling.depths.map(filling.in_betas), [0.485 + root, 0.485 - root], 1e-9)
   expect are_near(solved.density.charges, [0.485 / root, -0.485 / root], 1e-12)
   expect are_near(solved.density.orders, [1.06 / root], 1e-12)
@@ -47,7 +49,7 @@ test "a carbonyl group, worked by hand" {
 test "a partly filled level leaves every atom of a ring alike" {
   size = each(3..=8)
   charge = each(-3..=3)
-  density = plain(ring(size, charge)).density
+  density = solve_plain(ring(size, charge)).density
   expect are_near(density.charges, List.filled(size, F64(charge) / F64(size)), 1e-12)
   expect are_near(density.orders, List.filled(size, density.orders[0]), 1e-12)
 }

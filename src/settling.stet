@@ -1,0 +1,73 @@
+// Repeats the Hückel method until the charges and bond lengths that go into the matrix are the ones
+// that come out of its orbitals.
+import ./eigen
+import ./huckel { Density, Solution }
+import ./molecule { Molecule }
+
+pub type Rounds = Int where it >= 1, "must be at least 1"
+
+pub const default_rounds: Rounds = 1000
+
+// How closely every charge and bond order has to agree.
+const tolerance = 1e-9
+
+// Each round moves only this part of the way to what its orbitals say. Moving all the way
+// overshoots, and would leave even some ordinary molecules oscillating.
+const largest_step = 1.0 / 2.0
+const smallest_step = 1.0 / 32.0
+
+// The range that an atom's charge moved in.
+pub data Swing { low: F64, high: F64 }
+
+// An unsettled run holds no Solution, so nothing can be drawn or ranked from it. It has a swing for
+// each atom, over the later half of the rounds.
+pub type Outcome =
+  | settled(solution: Solution, rounds: Rounds)
+  | unsettled(swings: List<Swing>, rounds: Rounds)
+
+pub fn settle(molecule: Molecule, max_rounds: Rounds = default_rounds) -> Outcome {
+  claim if result is :settled(solution, _) {
+    solution.filling.electrons.sum() == molecule.atoms.sum(atom => atom.electrons) - molecule.charge
+  }
+
+  var assumed = huckel.solve_plain(molecule).density, step = largest_step
+  var last_mismatch = List.filled(molecule.atoms.size + molecule.bonds.size, 0.0)
+  var swings =
+    List.filled(molecule.atoms.size, Swing { low: F64.infinity(), high: -F64.infinity() })
+  for round in 1..=max_rounds {
+    solution = huckel.solve(molecule, huckel.matrix_for(molecule, assumed))
+
+    // This is the whole mismatch, and not the step taken, so that small steps can't pass for calm.
+    mismatch = difference(solution.density, assumed)
+    if mismatch.all(x => x.abs() <= tolerance) { return :settled(solution, round) }
+    if round > max_rounds / 2 { widen(edit swings, solution.density.charges) }
+
+    step = next_step(step, last_mismatch, mismatch)
+    move_toward(edit assumed.charges, solution.density.charges, step)
+    move_toward(edit assumed.orders, solution.density.orders, step)
+    last_mismatch = mismatch
+  }
+
+  :unsettled(swings, max_rounds)
+}
+
+fn difference(a: Density, b: Density) -> List<F64> {
+  List.filled_by(a.charges.size, at => a.charges[at] - b.charges[at])
+    + List.filled_by(a.orders.size, at => a.orders[at] - b.orders[at])
+}
+
+// Halves the step when the last one overshot by more than half, and otherwise lets it recover.
+fn next_step(step: F64, before: [F64], after: [F64]) -> F64 {
+  overshot = eigen.dot(after, before) < -0.5 * eigen.dot(before, before)
+  if overshot { max(step / 2.0, smallest_step) } else { min(step * 1.1, largest_step) }
+}
+
+fn move_toward(edit values: [F64], targets: [F64], step: F64) {
+  for at, target in targets { values[at] += step * (target - values[at]) }
+}
+
+fn widen(edit swings: [Swing], charges: [F64]) {
+  for at, charge in charges {
+    swings[at] = Swing { low: min(swings[at].low, charge), high: max(swings[at].high, charge) }
+  }
+}

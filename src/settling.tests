@@ -1,0 +1,62 @@
+import ./samples { are_near, azulene, benzyl, chain, molecule_of, naphthalene, ring }
+
+fn settled(molecule: Molecule) -> Solution {
+  :settled(solution, _) = settle(molecule) else panic("it didn't settle")
+  solution
+}
+
+fn lengths(molecule: Molecule) -> List<F64> {
+  orders = settled(molecule).density.orders
+  List.filled_by(orders.size, at => huckel.bond_length(molecule, molecule.bonds[at], orders[at]))
+}
+
+test "benzene is already settled" {
+  expect settle(ring(6), 1) is :settled(_, 1)
+  expect are_near(lengths(ring(6)), List.filled(6, 1.397), 1e-9)
+}
+
+test "bond lengths are close to the measured ones" {
+  expect are_near(lengths(chain(2)), [1.339], 0.005)
+  expect are_near(lengths(chain(4)), [1.343, 1.467, 1.343], 0.01)
+  expect are_near(lengths(naphthalene())[..4], [1.371, 1.412, 1.371, 1.422], 0.01)
+}
+
+// The five-place values here and below come from a separate program, which uses Jacobi's method.
+test "settling spreads out the charge of the benzyl cation" {
+  expect huckel.solve_plain(benzyl(1)).density.charges[6] > 0.57
+  expect are_near(
+    settled(benzyl(1)).density.charges,
+    [0.08209, 0.1493, 0.0589, 0.18152, 0.0589, 0.1493, 0.31999],
+    1e-5,
+  )
+}
+
+test "pyrrole's nitrogen gives electrons to the ring, and pyridine's takes them" {
+  pyrrole = settled(molecule_of("N: C C C C", "1-2-3-4-5-1")).density.charges
+  expect are_near(pyrrole, [0.19743, -0.02736, -0.07136, -0.07136, -0.02736], 1e-5)
+
+  pyridine = settled(molecule_of("N C C C C C", "1-2-3-4-5-6-1")).density.charges
+  expect pyridine[0] < -0.1 and pyridine[2] < min(pyridine[1], pyridine[3])
+}
+
+test "Hückel's rule: a ring has a closed shell just when it has 4n + 2 electrons" {
+  molecule = ring(each(4..=10), each(-2..=2))
+  unpaired = settled(molecule).filling.electrons.count(count => count == 1)
+  expect unpaired == [2, 1, 0, 1][molecule.electrons % 4]
+}
+
+test "a molecule that overshoots settles with smaller steps" {
+  expect settle(molecule_of("B C C C C", "2-1-3-4-5 1-4")) is :settled(_, _)
+}
+
+test "an electron that keeps hopping between two levels never settles" {
+  hopping = molecule_of("C C C C C C", "1-2-3-4-5 2-6", 1)
+  :unsettled(swings, rounds) = settle(hopping, each(100, 101, 5000)) else panic("it settled")
+  expect rounds >= 100 and swings.any(swing => swing.high - swing.low > 0.1)
+}
+
+test "a run that's stopped early isn't called settled" {
+  :settled(_, needed) = settle(azulene()) else panic("it didn't settle")
+  expect settle(azulene(), needed) is :settled(_, _)
+  expect settle(azulene(), needed - 1) is :unsettled(_, _)
+}
