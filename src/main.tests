@@ -14,6 +14,7 @@ fn refusal(exit_code: u8, message: Str) -> CommandResult {
 test "benzene, from a file or from standard input" with scenarios {
   expected = """
     Benzene: 6 atoms, 6 bonds, charge 0, 6 π electrons
+    Settled after 1 round.
 
     Energy levels (β is negative, so lower is more stable)
       α - 2.000β     ────
@@ -60,15 +61,35 @@ test "the ends of the allyl anion are its richest sites" with scenarios {
     """
 
   with_tool(() => {
-    expect run_command("", input: "atoms C C C\nbonds 1-2-3\ncharge -1").stdout.ends_with(expected)
+    expect run_command("--plain", input: "atoms C C C\nbonds 1-2-3\ncharge -1").stdout
+      .ends_with(expected)
   })
 }
 
 test "a bond that its electrons weaken has no bar, and a lone atom has no bonds" with scenarios {
   with_tool(() => {
-    bicycle = run_command("--charge -2", input: "atoms C C C C\nbonds 1-2-3-4-1 1-3").stdout
+    bicycle = run_command("--plain --charge -2", input: "atoms C C C C\nbonds 1-2-3-4-1 1-3").stdout
     expect bicycle.contains("C1-C3   -0.379  1.585 Å\n")
     expect not run_command("", input: "atoms C").stdout.contains("Bond")
+  })
+}
+
+test "oscillating charges are reported as unsettled, with no sites ranked" with scenarios {
+  hopping = "atoms C C C C C C\nbonds 1-2-3-4-5 2-6\ncharge 1"
+  with_tool(() => {
+    ran = run_command("", input: hopping)
+    expect ran.exit_code == 3
+    expect ran.stdout.lines()[1].starts_with("Unsettled after 1,000 rounds")
+    expect not ran.stdout.contains("rich") and not ran.stdout.contains("rank ")
+    expect run_command("--rounds 7", input: hopping).stdout.contains("Unsettled after 7 rounds")
+  })
+}
+
+test "feedback shortens butadiene's end bonds, unless it's turned off" with scenarios {
+  butadiene = "atoms C C C C\nbonds 1-2-3-4"
+  with_tool(() => {
+    expect run_command("--plain", input: butadiene).stdout.contains("C1-C2    0.894  1.356 Å")
+    expect run_command("", input: butadiene).stdout.contains("C1-C2    0.944  1.347 Å")
   })
 }
 
@@ -92,6 +113,7 @@ test "each refusal has a reason and an exit code" with scenarios {
       == refusal(1, "these atoms can only have a charge from -6 to 6")
     expect run_command("missing") == refusal(2, "\"missing\": no such file or folder")
     expect run_command("benzene --charge half").exit_code == 2
+    expect run_command("benzene --rounds 0").stderr.contains("must be at least 1")
     expect run_command("--help").stdout.contains("usage")
   })
 }
@@ -110,7 +132,8 @@ test "damaged input is solved or refused" (position: u16, new_byte: u8?) with sc
   with_tool(() => {
     write_file("damaged", input)
     ran = run_command("damaged")
-    expect ran.exit_code == if ran.stdout.is_empty() { 1 } else { 0 }
+    expect ran.exit_code
+      == if ran.stdout.contains("Unsettled") { 3 } else if ran.stdout.is_empty() { 1 } else { 0 }
     expect ran.stderr.is_empty() != ran.stdout.is_empty()
   })
 }

@@ -5,19 +5,37 @@ import ./diagram
 import ./figures
 import ./huckel { Solution }
 import ./molecule { Bond, Molecule }
+import ./settling { Outcome, Rounds, Swing }
 import ./sites
 
 const full_bar = 20  // The length of the bar for a π bond order of 1.
 
-pub fn render(name: Str, molecule: Molecule, solution: Solution) -> Text {
-  [
-    heading(name, molecule),
+// The report for the textbook method, which solves the matrix once.
+pub fn plain(name: Str, molecule: Molecule, solution: Solution) -> Text {
+  heading(name, molecule)
+    + "Plain Hückel: charges and bond lengths aren't fed back.\n\n"
+    + results(molecule, solution)
+}
+
+pub fn repeated(name: Str, molecule: Molecule, outcome: Outcome) -> Text {
+  claim if outcome is :unsettled(_, _) { sites.rank never called }
+  claim if outcome is :unsettled(_, _) { unsettled_charges returned _ }
+
+  heading(name, molecule) + match outcome {
+    :settled(solution, rounds) =>
+      "Settled after {rounds.with_noun("round", "rounds")}.\n\n" + results(molecule, solution)
+    :unsettled(swings, rounds) => unsettled_charges(molecule, swings, rounds)
+  }
+}
+
+fn results(molecule: Molecule, solution: Solution) -> Text {
+  sections = [
     diagram.draw(solution.filling),
     bond_strengths(molecule, solution.density.orders),
     ranked_sites(molecule, solution.density.charges),
   ]
-    .filter(section => not section.is_empty())
-    .join("\n")
+
+  sections.filter(section => not section.is_empty()).join("\n")
 }
 
 fn heading(name: Str, molecule: Molecule) -> Text {
@@ -74,4 +92,18 @@ fn ranked_sites(molecule: Molecule, charges: [F64]) -> Text {
   richest = ranking.filter(site => site.rank == 1).map(site => molecule.label(site.atom))
   verdict = if richest.size == ranking.size { "all alike" } else { richest.join(", ") }
   "Most electron-rich sites: {verdict}\n" + indented_table(rows, [:right, :left, :right, :right])
+}
+
+fn unsettled_charges(molecule: Molecule, swings: [Swing], rounds: Rounds) -> Text {
+  var rows: List<List<Text>> = [["atom", "from", "to"]]
+  for at, swing in swings {
+    rows.push([molecule.label(at), figures.signed(swing.low), figures.signed(swing.high)])
+  }
+
+  "Unsettled after {rounds.with_noun("round", "rounds")}: the charges and bond lengths still "
+    + "disagree with the orbitals,\nso no sites are ranked.\n\n"
+    + "How the charges moved in the later half of the rounds\n"
+    + indented_table(rows, [:left, :right, :right])
+    + "\nWide swings mean that the charges oscillate. If they're narrow, try more --rounds.\n"
+    + "--plain shows the levels without any feedback.\n"
 }

@@ -30,3 +30,7 @@ expect_text err 'no such file or folder'
 
 expect_exit 0 "$PROGRAM" --help
 expect_text out usage
+
+printf 'atoms C C C C C C\nbonds 1-2-3-4-5 2-6\ncharge 1\n' > hopping
+expect_exit 3 "$PROGRAM" hopping
+expect_text out 'no sites are ranked'
