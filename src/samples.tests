@@ -1,6 +1,8 @@
 // Molecules and helpers that the tests share.
+import random
+import ./atoms { Atom }
 import ./listing
-import ./molecule { Molecule }
+import ./molecule { Bond, Molecule }
 
 pub fn molecule_of(symbols: Str, chains: Str, charge: Int = 0) -> Molecule {
   listed = listing.parse("atoms {symbols}\nbonds {chains}") catch bad { panic("{bad.message()}") }
@@ -21,6 +23,49 @@ pub fn naphthalene() -> Molecule { molecule_of("C ".repeat(10), "{numbers(10)}-1
 pub fn azulene() -> Molecule { molecule_of("C ".repeat(10), "{numbers(10)}-1 4-10") }
 pub fn fulvene() -> Molecule { molecule_of("C ".repeat(6), "1-2-3-4-5-1 5-6") }
 pub fn benzyl(charge: Int) -> Molecule { molecule_of("C ".repeat(7), "1-2-3-4-5-6-1-7", charge) }
+
+// Up to 12 atoms in branches and rings. Half are hydrocarbons, whose levels often tie.
+pub fn random_molecule(seed: u64) -> Molecule {
+  var rng = random.new(seed), bonds = List<Bond>()
+  size = 1 + rng.below(12)
+  for to in 1..size {
+    other = rng.below(to)
+    bonds.push(Bond {
+      from: if bond_count(bonds, other) < 3 and rng.below(2) == 0 { other } else { to - 1 },
+      to,
+    })
+  }
+
+  for _ in 0..rng.below(6) {
+    bond = Bond { from: rng.below(size), to: rng.below(size) }
+    has_room = bond_count(bonds, bond.from) < 3 and bond_count(bonds, bond.to) < 3
+    if bond.from < bond.to and has_room and not bonds.has(bond) { bonds.push(bond) }
+  }
+
+  var kinds = List.filled(size, Atom.carbon)
+  for _ in 0..rng.below(2) * (1 + rng.below(3)) {
+    (at, kind) = (rng.below(size), Atom.all[rng.below(Atom.all.size)])
+    if bond_count(bonds, at) <= kind.max_bonds { kinds[at] = kind }
+  }
+
+  supplied = kinds.sum(kind => kind.electrons)
+  charge = [0, 0, 0, 1, -1, 2, -2][rng.below(7)].clamp(supplied - 2 * size, supplied)
+  Molecule(kinds, bonds, charge) catch flaw { panic("{flaw.message()}") }
+}
+
+fn bond_count(bonds: [Bond], at: Int) -> Int {
+  bonds.count(bond => bond.from == at or bond.to == at)
+}
+
+// The same molecule with its atoms shuffled, and the new index of each atom.
+pub fn renumbered(molecule: Molecule, seed: u64) -> (Molecule, List<Int>) {
+  var rng = random.new(seed), places = List.filled_by(molecule.atoms.size, at => Int(at))
+  rng.shuffle(edit places)
+  var kinds = copy molecule.atoms
+  for at, place in places { kinds[place] = molecule.atoms[at] }
+  bonds = molecule.bonds.map(bond => Bond { from: places[bond.from], to: places[bond.to] })
+  (Molecule(kinds, bonds, molecule.charge) catch flaw { panic("{flaw.message()}") }, places)
+}
 
 pub fn are_near(found: [F64], wanted: [F64], tolerance: F64) -> Bool {
   if found.size != wanted.size { return false }

@@ -16,6 +16,11 @@ const tolerance = 1e-9
 const largest_step = 1.0 / 2.0
 const smallest_step = 1.0 / 32.0
 
+// Values that are closer than this part of a round's largest move differ only by rounding. Errors
+// are largest while two levels nearly cross, and then the moves are large too.
+const relative_noise = 1e-5
+const least_noise = 1e-11
+
 // The range that an atom's charge moved in.
 pub data Swing { low: F64, high: F64 }
 
@@ -39,12 +44,16 @@ pub fn settle(molecule: Molecule, max_rounds: Rounds = default_rounds) -> Outcom
 
     // This is the whole mismatch, and not the step taken, so that small steps can't pass for calm.
     mismatch = difference(solution.density, assumed)
-    if mismatch.all(x => x.abs() <= tolerance) { return :settled(solution, round) }
+    largest_mismatch = mismatch.map(x => x.abs()).max() else panic("a molecule has atoms")
+    if largest_mismatch <= tolerance { return :settled(solution, round) }
     if round > max_rounds / 2 { widen(edit swings, solution.density.charges) }
 
     step = next_step(step, last_mismatch, mismatch)
     move_toward(edit assumed.charges, solution.density.charges, step)
     move_toward(edit assumed.orders, solution.density.orders, step)
+    noise = max(relative_noise * step * largest_mismatch, least_noise)
+    even_out(edit assumed.charges, noise)
+    even_out(edit assumed.orders, noise)
     last_mismatch = mismatch
   }
 
@@ -64,6 +73,21 @@ fn next_step(step: F64, before: [F64], after: [F64]) -> F64 {
 
 fn move_toward(edit values: [F64], targets: [F64], step: F64) {
   for at, target in targets { values[at] += step * (target - values[at]) }
+}
+
+// Makes values that differ only by rounding exactly equal. In some symmetric molecules the feedback
+// would multiply that difference until it bent the molecule, to a side that the order of the atoms
+// had chosen.
+fn even_out(edit values: [F64], noise: F64) {
+  rising = List.filled_by(values.size, at => at).sorted_by(at => values[at])
+  var start = 0
+  for end in 1..=rising.size {
+    if end < rising.size and values[rising[end]] - values[rising[end - 1]] <= noise { continue }
+    alike = rising[start..end]
+    mean = alike.sum(at => values[at]) / F64(alike.size)
+    for at in alike { values[at] = mean }
+    start = end
+  }
 }
 
 fn widen(edit swings: [Swing], charges: [F64]) {

@@ -1,3 +1,5 @@
+import ./filling
+import ./model
 import ./samples { are_near, azulene, benzyl, chain, molecule_of, naphthalene, ring }
 
 fn settled(molecule: Molecule) -> Solution {
@@ -59,4 +61,44 @@ test "a run that's stopped early isn't called settled" {
   :settled(_, needed) = settle(azulene()) else panic("it didn't settle")
   expect settle(azulene(), needed) is :settled(_, _)
   expect settle(azulene(), needed - 1) is :unsettled(_, _)
+}
+
+test "what's called settled agrees with its own orbitals, by a plain model" (seed: u64) {
+  molecule = samples.random_molecule(seed)
+  :settled(solution, _) = settle(molecule) else return
+  density = solution.density
+  again = model.round(molecule, density.charges, density.orders)
+  expect are_near(solution.filling.depths.map(filling.in_betas), again.levels, 1e-7)
+  expect solution.filling.electrons.map(count => Int(count)) == again.electrons
+  expect are_near(density.charges, again.charges, 1e-6)
+  expect are_near(density.orders, again.orders, 1e-6)
+  expect (density.charges.sum() - F64(molecule.charge)).abs() < 1e-12
+}
+
+fn expect_same_when_renumbered(molecule: Molecule, shuffle: u64) {
+  (shuffled, places) = samples.renumbered(molecule, shuffle)
+  match (settle(molecule), settle(shuffled)) {
+    (:settled(a, _), :settled(b, _)) => {
+      expect a.filling.electrons == b.filling.electrons
+      expect are_near(a.density.charges, places.map(place => b.density.charges[place]), 1e-6)
+      expect are_near(a.density.orders, b.density.orders, 1e-6)
+    }
+    (a, b) => expect a is :unsettled(_, _) and b is :unsettled(_, _)
+  }
+}
+
+test "the order of the atoms doesn't matter" (seed: u64, shuffle: u64) {
+  expect_same_when_renumbered(samples.random_molecule(seed), shuffle)
+}
+
+test "rounding errors don't bend a symmetric molecule" {
+  molecule = each(
+    samples.random_molecule(7277058236378252037),
+    molecule_of("C C C N", "1-2-3-4-1"),
+    molecule_of("C C C C", "1-2-3-4 1-3 1-4"),
+    molecule_of("C C C C C", "1-2-3 1-4 3-5 3-4 1-5", 1),
+    molecule_of("C C C C C C", "1-2-3 1-4-5-6 2-4 1-5", -2),
+    molecule_of("C C C O C C C C", "1-2-3-4 2-5-6-7 1-8 5-7", -2),
+  )
+  expect_same_when_renumbered(molecule, each(145, 1, 2))
 }

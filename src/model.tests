@@ -1,0 +1,74 @@
+// A slow, plain version of one round, written from the method's formulas. It shares no arithmetic
+// with the program: it finds the orbitals by Jacobi's rotations, and places one electron at a time.
+import ./molecule { Molecule }
+
+pub data Round { levels: List<F64>, electrons: List<Int>, charges: List<F64>, orders: List<F64> }
+
+data Orbital { level: F64, weights: List<F64> }
+
+fn turn(edit rows: List<List<F64>>, p: Int, q: Int, angle: F64) {
+  (cos, sin) = (angle.cos(), angle.sin())
+  for k in 0..rows.size {
+    (x, y) = (rows[p][k], rows[q][k])
+    rows[p][k] = cos * x + sin * y
+    rows[q][k] = cos * y - sin * x
+  }
+}
+
+fn orbitals_of(take matrix: List<List<F64>>) -> List<Orbital> {
+  n = matrix.size
+  var weights = List.filled_by(n, i => List.filled_by(n, j => if i == j { 1.0 } else { 0.0 }))
+  for _ in 0..20 {
+    for p in 0..n {
+      for q in 0..p {
+        if matrix[p][q].abs() < 1e-15 { continue }
+        angle = (2.0 * matrix[p][q] / (matrix[p][p] - matrix[q][q])).atan() / 2.0
+        turn(edit weights, p, q, angle)
+        turn(edit matrix, p, q, angle)
+        transposed = List.filled_by(n, i => List.filled_by(n, j => matrix[j][i]))
+        matrix = transposed
+        turn(edit matrix, p, q, angle)
+      }
+    }
+  }
+
+  List
+    .filled_by(n, i => Orbital { level: matrix[i][i], weights: weights[i] })
+    .sorted_by(orbital => -orbital.level)
+}
+
+// What the orbitals say when the matrix is built from these charges and bond orders.
+pub fn round(molecule: Molecule, charges: [F64], orders: [F64]) -> Round {
+  atoms = molecule.atoms
+  var matrix = List.filled(atoms.size, List.filled(atoms.size, 0.0))
+  for i, atom in atoms { matrix[i][i] = atom.h + 1.4 * charges[i] }
+  for i, bond in molecule.bonds {
+    k = atoms[bond.from].k * atoms[bond.to].k * (0.18 * (orders[i] - 2.0 / 3.0) / 0.3106).exp()
+    matrix[bond.from][bond.to] = k
+    matrix[bond.to][bond.from] = k
+  }
+
+  orbitals = orbitals_of(matrix)
+  all = List.filled_by(atoms.size, i => i)
+  peers = all.map(i => all.filter(j => (orbitals[i].level - orbitals[j].level).abs() <= 1e-6))
+  var electrons = List.filled(atoms.size, 0)
+  for _ in 0..atoms.sum(atom => atom.electrons) - molecule.charge {
+    deepest = electrons.find_where(count => count < 2) else panic("no room")
+    emptiest = peers[deepest].min_by(j => electrons[j]) else panic("an orbital is its own peer")
+    electrons[emptiest] += 1
+  }
+
+  shares = peers.map(level => F64(level.sum(j => electrons[j])) / F64(level.size))
+  Round {
+    levels: orbitals.map(orbital => orbital.level),
+    electrons,
+    charges: all.map(i => F64(atoms[i].electrons) - shared(orbitals, shares, i, i)),
+    orders: molecule.bonds.map(bond => shared(orbitals, shares, bond.from, bond.to)),
+  }
+}
+
+fn shared(orbitals: [Orbital], shares: [F64], a: Int, b: Int) -> F64 {
+  var total = 0.0
+  for i, orbital in orbitals { total += shares[i] * orbital.weights[a] * orbital.weights[b] }
+  total
+}
