@@ -24,6 +24,10 @@ test "benzene, from a file or from standard input" with scenarios {
       The electrons' energies add up to 6α + 8.000β.
       Closed shell, with a gap of 2.000|β| to the lowest empty level.
 
+    Ring stability (plain Hückel, against the same bonds with no ring effect)
+      Resonance energy +0.273|β|: the ring makes it more stable (aromatic).
+      Hückel's rule: 6 π electrons is 4n + 2.
+
     Bond strengths (0 is a single bond, and 1 a double bond)
       bond   π order   length
       C1-C2    0.667  1.397 Å  █████████████
@@ -90,6 +94,18 @@ test "feedback shortens butadiene's end bonds, unless it's turned off" with scen
   with_tool(() => {
     expect run_command("--plain", input: butadiene).stdout.contains("C1-C2    0.894  1.356 Å")
     expect run_command("", input: butadiene).stdout.contains("C1-C2    0.944  1.347 Å")
+  })
+}
+
+test "a ring may cost energy, or hardly matter" with scenarios {
+  with_tool(() => {
+    dianion = run_command("benzene --charge -2").stdout
+    expect dianion.contains(
+      "less stable (antiaromatic).\n  Hückel's rule: 8 π electrons is 4n, not"
+    )
+
+    fulvene = run_command("", input: "atoms C C C C C C\nbonds 1-2-3-4-5-1-6").stdout
+    expect fulvene.contains("+0.020|β|: the ring makes little difference (not aromatic).\n\n")
   })
 }
 

@@ -5,10 +5,12 @@ import ./diagram
 import ./figures
 import ./huckel { Solution }
 import ./molecule { Bond, Molecule }
+import ./rings
 import ./settling { Outcome, Rounds, Swing }
 import ./sites
 
-const full_bar = 20  // The length of the bar for a π bond order of 1.
+const full_bar = 20            // The length of the bar for a π bond order of 1.
+const slight_resonance = 0.05  // In |β|. Fulvene, which isn't aromatic, has 0.02.
 
 // The report for the textbook method, which solves the matrix once.
 pub fn plain(name: Str, molecule: Molecule, solution: Solution) -> Text {
@@ -31,6 +33,7 @@ pub fn repeated(name: Str, molecule: Molecule, outcome: Outcome) -> Text {
 fn results(molecule: Molecule, solution: Solution) -> Text {
   sections = [
     diagram.draw(solution.filling),
+    ring_stability(molecule),
     bond_strengths(molecule, solution.density.orders),
     ranked_sites(molecule, solution.density.charges),
   ]
@@ -51,6 +54,26 @@ fn heading(name: Str, molecule: Molecule) -> Text {
 
 fn indented_table(rows: [List<Text>], alignments: [unicode.Align]) -> Text {
   unicode.format_table(rows, alignments).lines().map(line => "  {line.trim_end()}\n").join("")
+}
+
+fn ring_stability(molecule: Molecule) -> Text {
+  energy = rings.resonance_energy(molecule) else return ""
+  verdict = if energy.abs() < slight_resonance {
+    "makes little difference (not aromatic)"
+  } else if energy > 0.0 {
+    "makes it more stable (aromatic)"
+  } else {
+    "makes it less stable (antiaromatic)"
+  }
+
+  var text = "Ring stability (plain Hückel, against the same bonds with no ring effect)\n"
+  text.add("  Resonance energy {figures.signed(energy)}|β|: the ring {verdict}.\n")
+  if rings.is_bare_ring(molecule) and molecule.electrons % 2 == 0 {
+    form = if molecule.electrons % 4 == 2 { "4n + 2" } else { "4n, not 4n + 2" }
+    text.add("  Hückel's rule: {molecule.electrons} π electrons is {form}.\n")
+  }
+
+  text
 }
 
 fn bond_label(molecule: Molecule, bond: Bond) -> Text {

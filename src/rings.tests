@@ -1,0 +1,35 @@
+import ./figures
+import ./samples { chain, fulvene, molecule_of, naphthalene, ring }
+
+fn energy(molecule: Molecule) -> Text? { resonance_energy(molecule).map(figures.signed) }
+
+test "the published resonance energies" {
+  expect energy(ring(3, 1)) == "+0.536"
+  expect energy(ring(4)) == "-1.226"
+  expect energy(ring(5, -1)) == "+0.317"
+  expect energy(ring(5, 1)) == "-0.919"
+  expect energy(ring(6)) == "+0.273"
+  expect energy(ring(7, 1)) == "+0.225"
+  expect energy(ring(8)) == "-0.595"
+  expect energy(fulvene()) == "+0.020"
+  expect energy(molecule_of("C C C C C C C C", "1-2-3-4-5-6-1-7-8")) == "+0.249"
+}
+
+test "only a molecule with one ring has one" {
+  expect energy(chain(6)) is none
+  expect energy(naphthalene()) is none
+  expect is_bare_ring(ring(5)) and not is_bare_ring(fulvene()) and not is_bare_ring(chain(3))
+}
+
+test "a ring gains with 4n + 2 electrons, and loses with 4n" {
+  size = each(4..=12)
+  electrons = 2 * each(1..size)
+  gain = resonance_energy(ring(size, size - electrons)) else panic("it has a ring")
+  expect if electrons % 4 == 2 { gain > 0.0 } else { gain < 0.0 }
+}
+
+test "it doesn't matter which bond closes the ring" {
+  listed = each("1-2-3-4-5-1 2-6", "6-2-3-4-5-1-2", "4-3-2-1-5-4 6-2")
+  expect energy(molecule_of("N: C C C C Cl", listed))
+    == energy(molecule_of("Cl C N: C C C", "2-3-4-5-6-2-1"))
+}
