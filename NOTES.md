@@ -1,7 +1,7 @@
 # Notes
 
 ## Open questions about the spec
-- **What makes a site "electron-rich"?** We rank by net π charge, most negative first, and not by the count of π electrons. By count, any atom that brings a lone pair would come first, even pyrrole's nitrogen, which gives electrons away.
+- **What makes a site "electron-rich"?** We rank by net π charge, most negative first, and not by the count of π electrons. By count, any atom that brings a lone pair would come first, even pyrrole's nitrogen, which gives electrons away. Boron brings no electron, so it's ranked as if its charge were 1 higher, or it would come first while nearly empty.
 - **Which parameters?** The spec names none. We use published ones, which README.md lists, and the user can't change them.
 - **What else does an unsettled run print?** Only what is still moving. The levels and bonds of whichever round came last would look like an answer, so they're left out along with the ranking.
 

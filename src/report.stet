@@ -100,7 +100,7 @@ fn bond_strengths(molecule: Molecule, orders: [F64]) -> Text {
 }
 
 fn ranked_sites(molecule: Molecule, charges: [F64]) -> Text {
-  ranking = sites.rank(charges)
+  ranking = sites.rank(molecule.atoms, charges)
   var rows: List<List<Text>> = [["rank", "atom", "charge", "π electrons"]]
   for site in ranking {
     held = F64(molecule.atoms[site.atom].electrons) - charges[site.atom]
