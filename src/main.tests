@@ -161,3 +161,14 @@ test "a reader that goes away ends the tool with 141" with scenarios {
     expect process.wait_for_exit(1m) == 141
   })
 }
+
+const examples = embed "../examples/"
+
+test "every example settles, but for the one that shows oscillation" with scenarios {
+  with_tool(() => {
+    for (name, contents) in examples {
+      write_file("example", contents)
+      expect run_command("example").exit_code == if name == "unsettled.txt" { 3 } else { 0 }
+    }
+  })
+}

@@ -1,0 +1,17 @@
+#!/bin/sh
+# Solves molecules far larger than a lesson needs.
+set -eu
+
+carbons() { echo "atoms $(yes C | head -n "$1" | tr '\n' ' ')"; }
+
+# A long chain settles into alternating bonds, with two arrows in each of half its orbitals.
+{ carbons 400; echo "bonds $(seq -s - 1 400)"; } | "$PROGRAM" > chain
+grep -q '^Settled' chain
+test "$(grep -o '↑↓' chain | wc -l)" -eq 200
+grep -q 'C199-C200  *0\.[78]' chain
+grep -q 'C200-C201  *0\.[34]' chain
+
+# A ring of 4n atoms still has two unpaired electrons when its levels are crowded.
+{ carbons 600; echo "bonds $(seq -s - 1 600)-1"; } | "$PROGRAM" > ring
+grep -q 'Open shell, with 2 unpaired electrons' ring
+test "$(grep -c '0\.637  1\.402 Å' ring)" -eq 600
