@@ -53,7 +53,12 @@ pub fn matrix_for(molecule: Molecule, density: Density) -> Matrix {
   matrix
 }
 
-pub fn solve_plain(molecule: Molecule) -> Solution { solve(molecule, plain_matrix(molecule)) }
+pub fn solve_plain(molecule: Molecule) -> Solution {
+  claim result.filling.electrons.sum()
+    == molecule.atoms.sum(atom => atom.electrons) - molecule.charge
+
+  solve(molecule, plain_matrix(molecule))
+}
 
 pub fn solve(molecule: Molecule, take matrix: Matrix) -> Solution {
   require matrix.size == molecule.atoms.size
