@@ -2,8 +2,9 @@
 
 ## Open questions about the spec
 - **What makes a site "electron-rich"?** We rank by net π charge, most negative first, and not by the count of π electrons. By count, any atom that brings a lone pair would come first, even pyrrole's nitrogen, which gives electrons away. Boron brings no electron, so it's ranked as if its charge were 1 higher, or it would come first while nearly empty.
-- **Which parameters?** The spec names none. We use published ones, which README.md lists, and the user can't change them.
-- **What else does an unsettled run print?** Only what is still moving. The levels and bonds of whichever round came last would look like an answer, so they're left out along with the ranking.
+- **Which parameters?** The spec names none. We use published ones, which README.md lists, and the user can't change them. They were written down without the papers at hand, so a chemist should check them. A bond between two atoms that aren't carbon takes the product of their k, which is our own estimate.
+- **What else does an unsettled run print?** Only the range that each atom's charge moved in. The levels and bonds of whichever round came last would look like an answer, so they're left out along with the ranking.
+- **May a symmetric molecule distort?** We say no: atoms and bonds that are alike by symmetry stay alike. So cyclobutadiene stays square with two unpaired electrons, as the spec's filling rule suggests, though the real one is a rectangle. Pentalene and very large rings don't get alternating bonds either.
 
 ## Rules that must always hold
 1. The electrons placed total exactly what the atoms and the charge supply.
@@ -13,3 +14,13 @@
 5. Charges that keep oscillating are reported as unsettled, and no site is ranked.
 6. Listing the same molecule's atoms in another order doesn't change its chemistry.
 7. A mistake in the molecule is refused with a reason, and never solved as some other molecule.
+
+## Other rules
+- A molecule in separate pieces is refused, since the method would move electrons between them. Whether it can really lie flat isn't checked, beyond each atom's number of bonds, and it needn't contain carbon.
+- A charge is refused if it would leave fewer than no electrons, or more than two for each atom.
+- A partly filled level's electrons are shared evenly among its orbitals when charges and bond orders are worked out. The diagram shows whole electrons.
+- Orbitals are one level if each is within a millionth of β of the next. The diagram adds decimal places when it needs them to tell two levels apart.
+- Sites that tie to three places share a rank, and are listed in the order of their atoms. Every atom is listed.
+- A resonance energy within 0.05|β| of zero is called "not aromatic". Hückel's 4n + 2 rule is only mentioned for a ring with nothing attached and an even number of electrons.
+- A run that's still drifting when its rounds run out is unsettled too, even if it doesn't oscillate.
+- `--rounds` has no effect with `--plain`.
