@@ -1,3 +1,4 @@
+import ./model
 import ./samples { are_near, azulene, benzyl, chain, molecule_of, naphthalene, ring }
 
 fn total_energy(molecule: Molecule) -> Text {
@@ -52,4 +53,13 @@ test "a partly filled level leaves every atom of a ring alike" {
   density = solve_plain(ring(size, charge)).density
   expect are_near(density.charges, List.filled(size, F64(charge) / F64(size)), 1e-12)
   expect are_near(density.orders, List.filled(size, density.orders[0]), 1e-12)
+}
+
+test "the plain method agrees with the model" (seed: u64) {
+  molecule = samples.random_molecule(seed)
+  (solved, wanted) = (solve_plain(molecule), model.plain(molecule))
+  expect are_near(solved.filling.depths.map(filling.in_betas), wanted.levels, 1e-9)
+  expect solved.filling.electrons.map(count => Int(count)) == wanted.electrons
+  expect are_near(solved.density.charges, wanted.charges, 1e-9)
+  expect are_near(solved.density.orders, wanted.orders, 1e-9)
 }

@@ -1,8 +1,40 @@
 // A slow, plain version of one round, written from the method's formulas. It shares no arithmetic
 // with the program: it finds the orbitals by Jacobi's rotations, and places one electron at a time.
+// Nor does it share the atoms' parameters, which it reads from the table that README.md publishes.
 import ./molecule { Molecule }
 
-pub data Round { levels: List<F64>, electrons: List<Int>, charges: List<F64>, orders: List<F64> }
+pub data Parameters { symbol: Text, electrons: Int, max_bonds: Int, h: F64, k: F64, radius: F64 }
+
+const readme: [u8] = embed "../README.md"
+
+fn parameters_in(row: Str) -> Parameters? {
+  [_, symbol, _, electrons, max_bonds, h, k, radius, _] =
+    row.split('|').map(cell => cell.trim()) else return none
+  Parameters {
+    symbol: symbol.replace("`", ""),
+    electrons: try electrons.to_int(),
+    max_bonds: try max_bonds.to_int(),
+    h: try h.to_float(),
+    k: try k.to_float(),
+    radius: try radius.to_float(),
+  }
+}
+
+pub const published: List<Parameters> = readme.utf8_lossy().lines().filter_map(parameters_in)
+
+pub fn parameters_of(molecule: Molecule) -> List<Parameters> {
+  molecule.atoms.map(atom => {
+    published.first_where(row => row.symbol == atom.symbol) else panic("README.md lacks an atom")
+  })
+}
+
+pub data Round {
+  levels: List<F64>,
+  electrons: List<Int>,
+  charges: List<F64>,
+  orders: List<F64>,
+  lengths: List<F64>,
+}
 
 data Orbital { level: F64, weights: List<F64> }
 
@@ -39,7 +71,7 @@ fn orbitals_of(take matrix: List<List<F64>>) -> List<Orbital> {
 
 // What the orbitals say when the matrix is built from these charges and bond orders.
 pub fn round(molecule: Molecule, charges: [F64], orders: [F64]) -> Round {
-  atoms = molecule.atoms
+  atoms = parameters_of(molecule)
   var matrix = List.filled(atoms.size, List.filled(atoms.size, 0.0))
   for i, atom in atoms { matrix[i][i] = atom.h + 1.4 * charges[i] }
   for i, bond in molecule.bonds {
@@ -59,12 +91,27 @@ pub fn round(molecule: Molecule, charges: [F64], orders: [F64]) -> Round {
   }
 
   shares = peers.map(level => F64(level.sum(j => electrons[j])) / F64(level.size))
+  new_orders = molecule.bonds.map(bond => shared(orbitals, shares, bond.from, bond.to))
   Round {
     levels: orbitals.map(orbital => orbital.level),
     electrons,
     charges: all.map(i => F64(atoms[i].electrons) - shared(orbitals, shares, i, i)),
-    orders: molecule.bonds.map(bond => shared(orbitals, shares, bond.from, bond.to)),
+    orders: new_orders,
+    lengths: List.filled_by(new_orders.size, i => {
+      atoms[molecule.bonds[i].from].radius
+        + atoms[molecule.bonds[i].to].radius
+        - 0.18 * new_orders[i]
+    }),
   }
+}
+
+// With no charges, and benzene's bond order everywhere, the feedback changes nothing.
+pub fn plain(molecule: Molecule) -> Round {
+  round(
+    molecule,
+    List.filled(molecule.atoms.size, 0.0),
+    List.filled(molecule.bonds.size, 2.0 / 3.0),
+  )
 }
 
 fn shared(orbitals: [Orbital], shares: [F64], a: Int, b: Int) -> F64 {

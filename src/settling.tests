@@ -1,3 +1,4 @@
+import ./atoms { Atom }
 import ./filling
 import ./model
 import ./samples { are_near, azulene, benzyl, chain, molecule_of, naphthalene, ring }
@@ -63,16 +64,31 @@ test "a run that's stopped early isn't called settled" {
   expect settle(azulene(), needed - 1) is :unsettled(_, _)
 }
 
-test "what's called settled agrees with its own orbitals, by a plain model" (seed: u64) {
-  molecule = samples.random_molecule(seed)
-  :settled(solution, _) = settle(molecule) else return
+fn expect_agrees_with_model(molecule: Molecule, solution: Solution) {
   density = solution.density
   again = model.round(molecule, density.charges, density.orders)
   expect are_near(solution.filling.depths.map(filling.in_betas), again.levels, 1e-7)
   expect solution.filling.electrons.map(count => Int(count)) == again.electrons
   expect are_near(density.charges, again.charges, 1e-6)
   expect are_near(density.orders, again.orders, 1e-6)
+  expect are_near(lengths(molecule), again.lengths, 1e-6)
   expect (density.charges.sum() - F64(molecule.charge)).abs() < 1e-12
+}
+
+test "what's called settled agrees with its own orbitals, by a plain model" (seed: u64) {
+  molecule = samples.random_molecule(seed)
+  :settled(solution, _) = settle(molecule) else return
+  expect_agrees_with_model(molecule, solution)
+}
+
+test "each pair of kinds settles as the model says, at the ends of a chain or side by side" {
+  (first, second) = (each(Atom.all).symbol, each(Atom.all).symbol)
+  for molecule in [
+    molecule_of("{first} {second}", "1-2"),
+    molecule_of("{first} C C {second}", "1-2-3-4"),
+  ] {
+    expect_agrees_with_model(molecule, settled(molecule))
+  }
 }
 
 fn expect_same_when_renumbered(molecule: Molecule, shuffle: u64) {
