@@ -1,5 +1,6 @@
 // These tests run the real main on a simulated machine.
 import server/scenarios { CommandResult, run_command, start_command, write_file }
+import ./model
 
 const benzene = "name Benzene\natoms C C C C C C\nbonds 1-2-3-4-5-6-1\n"
 
@@ -51,6 +52,14 @@ test "benzene, from a file or from standard input" with scenarios {
   with_tool(() => {
     expect run_command("benzene") == CommandResult { stdout: expected }
     expect run_command("", input: benzene) == CommandResult { stdout: expected }
+  })
+}
+
+test "pyrrole's report is the one that README.md shows" with scenarios {
+  shown = model.readme.utf8_lossy().split_text("```\n").get(1) else panic("README.md has no report")
+  with_tool(() => {
+    expect run_command("", input: "name Pyrrole\natoms N: C C C C\nbonds 1-2-3-4-5-1")
+      == CommandResult { stdout: shown }
   })
 }
 

@@ -5,7 +5,7 @@ import ./molecule { Molecule }
 
 pub data Parameters { symbol: Text, electrons: Int, max_bonds: Int, h: F64, k: F64, radius: F64 }
 
-const readme: [u8] = embed "../README.md"
+pub const readme: [u8] = embed "../README.md"
 
 fn parameters_in(row: Str) -> Parameters? {
   [_, symbol, _, electrons, max_bonds, h, k, radius, _] =

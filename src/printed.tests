@@ -1,0 +1,62 @@
+// Reads a report back, so that tests can check what a user sees.
+
+// The rows under the heading that starts with `heading`, up to the next blank line.
+fn section(report: Str, heading: Str) -> List<Str> {
+  lines = report.lines()
+  start = lines.find_where(line => line.starts_with(heading)) else return []
+  rest = lines[start + 1..]
+  copy rest[..rest.find_where(line => line.is_empty()) else rest.size]
+}
+
+// The cells of a table, without its row of titles.
+fn cells(report: Str, heading: Str) -> List<List<Str>> {
+  rows = section(report, heading)
+  if rows.is_empty() { return [] }
+  rows[1..].map(row => row.words().list())
+}
+
+fn number(word: Str) -> F64 { word.to_float() else panic("{word} isn't a number") }
+
+// The x of "α + xβ".
+fn betas(line: Str) -> F64 {
+  (_, some(rest)) = line.cut_text("α") else panic("no energy in {line}")
+  number(rest.cut_text("β").0.replace(" ", ""))
+}
+
+pub data Orbital { level: F64, arrows: Int }
+
+// Deepest first.
+pub fn orbitals(report: Str) -> List<Orbital> {
+  section(report, "Energy levels").reversed().flat_map(line => {
+    line.words().filter(word => word.starts_with("─")).map(picture => Orbital {
+      level: betas(line),
+      arrows: picture.count("↑") + picture.count("↓"),
+    })
+  })
+}
+
+pub fn total_energy(report: Str) -> F64 {
+  betas(report.lines().first_where(line => line.contains("add up to")) else panic("no total"))
+}
+
+pub data Bond { label: Text, order: F64, length: F64, bar: Int }
+
+pub fn bonds(report: Str) -> List<Bond> {
+  cells(report, "Bond strengths").map(row => Bond {
+    label: row[0],
+    order: number(row[1]),
+    length: number(row[2]),
+    bar: row.sum(cell => cell.count("█")),
+  })
+}
+
+pub data Site { rank: Int, label: Text, charge: F64, electrons: F64 }
+
+pub fn sites(report: Str) -> List<Site> {
+  cells(report, "Most electron-rich").map(row => Site {
+    rank: row[0].to_int() else panic("{row[0]} isn't a rank"),
+    label: row[1],
+    charge: number(row[2]),
+    electrons: number(row[3]),
+  })
+}

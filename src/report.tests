@@ -1,0 +1,88 @@
+// Checks each number of a report, as it's printed, against the model.
+import ./model { Round }
+import ./printed
+import ./samples { are_near, molecule_of }
+
+// Half of the last place that's printed, and a little for the solver.
+const rounding = 0.000502
+
+fn labels(molecule: Molecule) -> List<Text> {
+  kinds = model.parameters_of(molecule)
+  List.filled_by(kinds.size, at => "{kinds[at].symbol.replace(":", "")}{at + 1}")
+}
+
+fn expect_levels(report: Str, molecule: Molecule, wanted: Round) {
+  orbitals = printed.orbitals(report)
+  expect are_near(orbitals.map(orbital => orbital.level), wanted.levels, rounding)
+  expect orbitals.map(orbital => orbital.arrows) == wanted.electrons
+
+  supplied = model.parameters_of(molecule).sum(kind => kind.electrons) - molecule.charge
+  expect orbitals.sum(orbital => orbital.arrows) == supplied
+  expect report.lines()[0].contains(", {supplied} π electron")
+  expect report.contains("add up to {supplied}α")
+
+  total = List.filled_by(orbitals.size, at => F64(wanted.electrons[at]) * wanted.levels[at]).sum()
+  expect (printed.total_energy(report) - total).abs() <= rounding
+}
+
+fn expect_bonds(report: Str, molecule: Molecule, wanted: Round) {
+  (bonds, names) = (printed.bonds(report), labels(molecule))
+  expect bonds.map(bond => bond.label)
+    == molecule.bonds.map(bond => "{names[bond.from]}-{names[bond.to]}")
+  expect are_near(bonds.map(bond => bond.order), wanted.orders, rounding)
+  expect are_near(bonds.map(bond => bond.length), wanted.lengths, rounding)
+  for bond in bonds {
+    expect (F64(bond.bar) - 20.0 * max(bond.order, 0.0)).abs() <= 0.500001
+  }
+}
+
+fn expect_sites(report: Str, molecule: Molecule, wanted: Round) {
+  (rows, names, kinds) = (printed.sites(report), labels(molecule), model.parameters_of(molecule))
+  expect rows.size == names.size
+  by_atom = names.map(name => rows.first_where(row => row.label == name) else panic("no {name}"))
+  expect are_near(by_atom.map(row => row.charge), wanted.charges, rounding)
+
+  held = List.filled_by(kinds.size, at => F64(kinds[at].electrons) - wanted.charges[at])
+  expect are_near(by_atom.map(row => row.electrons), held, rounding)
+  expect (rows.sum(row => row.electrons) - F64(wanted.electrons.sum())).abs()
+    <= rounding * F64(rows.size)
+
+  // Boron is ranked as if its charge were 1 higher, which may round the other way.
+  poverty = rows.map(row => row.charge + if row.label.starts_with("B") { 1.0 } else { 0.0 })
+  for at, row in rows {
+    slack = if rows.any(other => other.label.starts_with("B")) { 0.001 } else { 0.0 }
+    expect poverty.count(other => other < poverty[at] - slack - 1e-9)
+      < row.rank
+      <= 1 + poverty.count(other => other < poverty[at] + slack - 1e-9)
+  }
+
+  expect rows.map(row => (row.rank, names.find(row.label) else 0)).is_sorted()
+  richest = rows.filter(row => row.rank == 1).map(row => row.label)
+  verdict = if richest.size == rows.size { "all alike" } else { richest.join(", ") }
+  expect report.contains("Most electron-rich sites: {verdict}\n")
+}
+
+fn expect_shows(report: Str, molecule: Molecule, wanted: Round) {
+  expect_levels(report, molecule, wanted)
+  expect_bonds(report, molecule, wanted)
+  expect_sites(report, molecule, wanted)
+}
+
+fn expect_reports_match_model(molecule: Molecule) {
+  expect_shows(plain("M", molecule, huckel.solve_plain(molecule)), molecule, model.plain(molecule))
+
+  outcome = settling.settle(molecule)
+  if outcome is :settled(solution, _) {
+    wanted = model.round(molecule, solution.density.charges, solution.density.orders)
+    expect_shows(repeated("M", molecule, outcome), molecule, wanted)
+  }
+}
+
+test "a report shows what the model finds" (seed: u64) {
+  expect_reports_match_model(samples.random_molecule(seed))
+}
+
+test "a report shows what the model finds for each kind of atom" {
+  symbol = each(model.published).symbol
+  expect_reports_match_model(molecule_of("C C {symbol}", "1-2-3", each(-1, 0, 1)))
+}
