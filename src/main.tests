@@ -89,10 +89,28 @@ test "a bond that its electrons weaken has no bar, and a lone atom has no bonds"
 
 test "oscillating charges are reported as unsettled, with no sites ranked" with scenarios {
   hopping = "atoms C C C C C C\nbonds 1-2-3-4-5 2-6\ncharge 1"
+  expected = """
+    Molecule: 6 atoms, 5 bonds, charge +1, 5 π electrons
+    Unsettled after 1,000 rounds: the charges and bond lengths still disagree with the orbitals,
+    so no sites are ranked.
+
+    How the charges moved in the later half of the rounds
+      atom    from      to
+      C1    +0.056  +0.472
+      C2    +0.066  +0.069
+      C3    -0.048  +0.407
+      C4    +0.068  +0.074
+      C5    -0.035  +0.344
+      C6    +0.056  +0.472
+
+    Wide swings mean that the charges oscillate. If they're narrow, try more --rounds.
+    --plain shows the levels without any feedback.
+
+    """
+
   with_tool(() => {
     ran = run_command("", input: hopping)
-    expect ran.exit_code == 3
-    expect ran.stdout.lines()[1].starts_with("Unsettled after 1,000 rounds")
+    expect ran == CommandResult { exit_code: 3, stdout: expected }
     expect not ran.stdout.contains("rich") and not ran.stdout.contains("rank ")
     expect run_command("--rounds 7", input: hopping).stdout.contains("Unsettled after 7 rounds")
   })

@@ -114,6 +114,29 @@ pub fn plain(molecule: Molecule) -> Round {
   )
 }
 
+// The charges that each of the first rounds finds, starting from the plain method. The step starts
+// at a half, is halved when the last one overshot by more than half, and otherwise grows by a
+// tenth.
+pub fn history(molecule: Molecule, rounds: Int) -> List<List<F64>> {
+  start = plain(molecule)
+  atom_count = start.charges.size
+  var assumed = start.charges + start.orders, step = 0.5, found = List<List<F64>>()
+  var before = List.filled(assumed.size, 0.0)
+  for _ in 0..rounds {
+    next = round(molecule, assumed[..atom_count], assumed[atom_count..])
+    found.push(next.charges)
+    targets = next.charges + next.orders
+    misses = List.filled_by(assumed.size, i => targets[i] - assumed[i])
+    overshot =
+      List.filled_by(assumed.size, i => (misses[i] + before[i] / 2.0) * before[i]).sum() < 0.0
+    step = (step * if overshot { 0.5 } else { 1.1 }).clamp(1.0 / 32.0, 0.5)
+    for i, miss in misses { assumed[i] += step * miss }
+    before = misses
+  }
+
+  found
+}
+
 fn shared(orbitals: [Orbital], shares: [F64], a: Int, b: Int) -> F64 {
   var total = 0.0
   for i, orbital in orbitals { total += shares[i] * orbital.weights[a] * orbital.weights[b] }

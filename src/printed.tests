@@ -60,3 +60,10 @@ pub fn sites(report: Str) -> List<Site> {
     electrons: number(row[3]),
   })
 }
+
+pub data Swing { label: Text, from: F64, to: F64 }
+
+pub fn swings(report: Str) -> List<Swing> {
+  cells(report, "How the charges moved")
+    .map(row => Swing { label: row[0], from: number(row[1]), to: number(row[2]) })
+}

@@ -86,3 +86,24 @@ test "a report shows what the model finds for each kind of atom" {
   symbol = each(model.published).symbol
   expect_reports_match_model(molecule_of("C C {symbol}", "1-2-3", each(-1, 0, 1)))
 }
+
+test "an unsettled report shows each charge's range over the later half of the rounds" {
+  molecule = each(
+    molecule_of("C C C C C C", "1-2-3-4-5 2-6", 1),
+    molecule_of("N: S C C C C", "2-1-3 1-4-5-6"),
+    molecule_of("B C C C C", "2-1-3-4-5 1-4"),
+    molecule_of("O C C C", "1-2-3-4"),
+  )
+  rounds = each(1, 2, 3, 4, 9, 20)
+  later = model.history(molecule, rounds)[rounds / 2..]
+  ranges = List.filled_by(molecule.atoms.size, at => later.map(charges => charges[at]).sorted())
+
+  swings = printed.swings(repeated("M", molecule, settling.settle(molecule, rounds)))
+  expect swings.map(swing => swing.label) == labels(molecule)
+  expect are_near(swings.map(swing => swing.from), ranges.map(range => range[0]), rounding)
+  expect are_near(
+    swings.map(swing => swing.to),
+    ranges.map(range => range[range.size - 1]),
+    rounding,
+  )
+}
