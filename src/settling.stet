@@ -3,6 +3,7 @@
 import ./eigen
 import ./huckel { Density, Solution }
 import ./molecule { Molecule }
+import ./symmetry
 
 pub type Rounds = Int where it >= 1, "must be at least 1"
 
@@ -21,6 +22,10 @@ const smallest_step = 1.0 / 32.0
 const relative_noise = 1e-5
 const least_noise = 1e-11
 
+// Two levels may also stay a few millionths apart as the moves die down, and rounding then shifts a
+// charge by up to a hundredth of this. It's too coarse for any but atoms or bonds that look alike.
+const noise_between_twins = 1e-7
+
 // The range that an atom's charge moved in.
 pub data Swing { low: F64, high: F64 }
 
@@ -35,7 +40,9 @@ pub fn settle(molecule: Molecule, max_rounds: Rounds = default_rounds) -> Outcom
     solution.filling.electrons.sum() == molecule.atoms.sum(atom => atom.electrons) - molecule.charge
   }
 
-  var assumed = huckel.solve_plain(molecule).density, step = largest_step
+  classes = symmetry.classes(molecule.atoms, molecule.bonds)
+  var assumed = with_equal_twins(huckel.solve_plain(molecule).density, molecule, classes)
+  var step = largest_step
   var last_mismatch = List.filled(molecule.atoms.size + molecule.bonds.size, 0.0)
   var swings =
     List.filled(molecule.atoms.size, Swing { low: F64.infinity(), high: -F64.infinity() })
@@ -49,11 +56,12 @@ pub fn settle(molecule: Molecule, max_rounds: Rounds = default_rounds) -> Outcom
     if round > max_rounds / 2 { widen(edit swings, solution.density.charges) }
 
     step = next_step(step, last_mismatch, mismatch)
-    move_toward(edit assumed.charges, solution.density.charges, step)
-    move_toward(edit assumed.orders, solution.density.orders, step)
+    target = with_equal_twins(solution.density, molecule, classes)
+    move_toward(edit assumed.charges, target.charges, step)
+    move_toward(edit assumed.orders, target.orders, step)
     noise = max(relative_noise * step * largest_mismatch, least_noise)
-    even_out(edit assumed.charges, noise)
-    even_out(edit assumed.orders, noise)
+    even_out(edit assumed.charges, noise, _ => 0)
+    even_out(edit assumed.orders, noise, _ => 0)
     last_mismatch = mismatch
   }
 
@@ -75,14 +83,29 @@ fn move_toward(edit values: [F64], targets: [F64], step: F64) {
   for at, target in targets { values[at] += step * (target - values[at]) }
 }
 
-// Makes values that differ only by rounding exactly equal. In some symmetric molecules the feedback
-// would multiply that difference until it bent the molecule, to a side that the order of the atoms
-// had chosen.
-fn even_out(edit values: [F64], noise: F64) {
-  rising = List.filled_by(values.size, at => at).sorted_by(at => values[at])
+// Twins are atoms, or bonds, that are alike by symmetry.
+fn with_equal_twins(take density: Density, molecule: Molecule, classes: [Int]) -> Density {
+  even_out(edit density.charges, noise_between_twins, at => classes[at])
+  even_out(
+    edit density.orders,
+    noise_between_twins,
+    at => symmetry.bond_class(classes, molecule.bonds[at]),
+  )
+  density
+}
+
+// Makes values of one class that differ only by rounding exactly equal. In some symmetric molecules
+// the feedback would multiply that difference until it bent the molecule, to a side that the order
+// of the atoms had chosen.
+fn even_out(edit values: [F64], noise: F64, class_of: fn(Int) -> Int) {
+  rising = List.filled_by(values.size, at => at).sorted_by(at => (class_of(at), values[at]))
   var start = 0
   for end in 1..=rising.size {
-    if end < rising.size and values[rising[end]] - values[rising[end - 1]] <= noise { continue }
+    if rising.get(end) is some(next) {
+      last = rising[end - 1]
+      if class_of(next) == class_of(last) and values[next] - values[last] <= noise { continue }
+    }
+
     alike = rising[start..end]
     mean = alike.sum(at => values[at]) / F64(alike.size)
     for at in alike { values[at] = mean }

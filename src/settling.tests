@@ -118,3 +118,33 @@ test "rounding errors don't bend a symmetric molecule" {
   )
   expect_same_when_renumbered(molecule, each(145, 1, 2))
 }
+
+// In some orders of their atoms, each of these once swung from side to side and never settled.
+test "nor do they when two levels stay a hair apart" {
+  molecule = each(
+    molecule_of("C C C C C S: C ".repeat(2), "3-2-1-8-9-10 2-4-5-6 5-7 9-11-12-13 12-14"),
+    molecule_of(
+      "C ".repeat(24),
+      "3-2-1-7-6-5-4-2 5-8 6-9-15-14-13-12-10-9 10-11 13-16 14-17-23-22-21-20-18-17 18-19 21-24 22-1",
+    ),
+    molecule_of(
+      "C C C O: C C ".repeat(3),
+      "3-2-1-5-6 2-4-17 5-10 9-8-7-11-12 8-10 11-16 15-14-13-17-18 14-16",
+      -1,
+    ),
+  )
+  shuffle = each(0..8)
+  expect settle(samples.renumbered(molecule, u64(shuffle)).0, 100) is :settled(_, _)
+  expect_same_when_renumbered(molecule, u64(shuffle))
+}
+
+test "nor when the plain method's levels start a hair apart" {
+  square = molecule_of(
+    "F C C C C C ".repeat(4),
+    "1-2-3-6-4-2 7-8-9-12-10-8 13-14-15-18-16-14 19-20-21-24-22-20 4-5-11-17-23-5 10-11 16-17 22-23",
+  )
+  :unsettled(swings, _) = settle(square, 20) else panic("it settled")
+  turned = swings[6..] + swings[..6]
+  expect are_near(swings.map(swing => swing.low), turned.map(swing => swing.low), 1e-6)
+  expect are_near(swings.map(swing => swing.high), turned.map(swing => swing.high), 1e-6)
+}
