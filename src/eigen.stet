@@ -35,6 +35,21 @@ pub fn decompose(take matrix: Matrix) -> List<Eigenpair> {
   pairs
 }
 
+// The same, but working through the rows and columns in `order`, which lists each of them once.
+pub fn decompose_in_order(take matrix: Matrix, order: [Int]) -> List<Eigenpair> {
+  require order.size == matrix.size
+
+  for edit row in matrix { row = order.map(column => row[column]) }
+  matrix = order.map(row => replace(edit matrix[row], []))
+  var pairs = decompose(matrix)
+  for edit pair in pairs {
+    reordered = copy pair.vector
+    for at, row in order { pair.vector[row] = reordered[at] }
+  }
+
+  pairs
+}
+
 pub fn dot(a: [F64], b: [F64]) -> F64 {
   require a.size == b.size
 

@@ -65,7 +65,7 @@ pub fn solve(molecule: Molecule, take matrix: Matrix) -> Solution {
   claim result.filling.electrons.sum()
     == molecule.atoms.sum(atom => atom.electrons) - molecule.charge
 
-  orbitals = eigen.decompose(matrix)
+  orbitals = eigen.decompose_in_order(matrix, molecule.solving_order)
   filled =
     filling.fill(orbitals.map(orbital => filling.depth_of(orbital.value)), molecule.electrons)
   Solution { density: density_of(molecule, orbitals, filled), filling: filled }
@@ -81,7 +81,8 @@ fn density_of(molecule: Molecule, orbitals: [Eigenpair], filled: Filling) -> Den
     for orbital in orbitals[level.start..level.end] {
       for at, weight in orbital.vector { charges[at] -= share * weight * weight }
       for at, bond in molecule.bonds {
-        orders[at] += share * orbital.vector[bond.from] * orbital.vector[bond.to]
+        // The parentheses make it round the same way whichever atom was listed first.
+        orders[at] += share * (orbital.vector[bond.from] * orbital.vector[bond.to])
       }
     }
   }

@@ -57,14 +57,29 @@ fn bond_count(bonds: [Bond], at: Int) -> Int {
   bonds.count(bond => bond.from == at or bond.to == at)
 }
 
-// The same molecule with its atoms shuffled, and the new index of each atom.
+// The same molecule with its atoms and bonds shuffled and some bonds turned around, and the new
+// index of each atom.
 pub fn renumbered(molecule: Molecule, seed: u64) -> (Molecule, List<Int>) {
   var rng = random.new(seed), places = List.filled_by(molecule.atoms.size, at => Int(at))
   rng.shuffle(edit places)
   var kinds = copy molecule.atoms
   for at, place in places { kinds[place] = molecule.atoms[at] }
-  bonds = molecule.bonds.map(bond => Bond { from: places[bond.from], to: places[bond.to] })
+  var bonds = molecule.bonds.map(bond => Bond { from: places[bond.from], to: places[bond.to] })
+  rng.shuffle(edit bonds)
+  for edit bond in bonds {
+    if rng.below(2) == 0 { bond = Bond { from: bond.to, to: bond.from } }
+  }
+
   (Molecule(kinds, bonds, molecule.charge) catch flaw { panic("{flaw.message()}") }, places)
+}
+
+// Where each of a molecule's bonds went when it was renumbered.
+pub fn bond_places(molecule: Molecule, shuffled: Molecule, places: [Int]) -> List<Int> {
+  molecule.bonds.map(bond => {
+    ends = [places[bond.from], places[bond.to]]
+    shuffled.bonds.find_where(other => ends.has(other.from) and ends.has(other.to))
+      else panic("a bond was lost")
+  })
 }
 
 pub fn are_near(found: [F64], wanted: [F64], tolerance: F64) -> Bool {

@@ -93,14 +93,29 @@ test "each pair of kinds settles as the model says, at the ends of a chain or si
 
 fn expect_same_when_renumbered(molecule: Molecule, shuffle: u64) {
   (shuffled, places) = samples.renumbered(molecule, shuffle)
+  bond_places = samples.bond_places(molecule, shuffled, places)
   match (settle(molecule), settle(shuffled)) {
-    (:settled(a, _), :settled(b, _)) => {
-      expect a.filling.electrons == b.filling.electrons
-      expect are_near(a.density.charges, places.map(place => b.density.charges[place]), 1e-6)
-      expect are_near(a.density.orders, b.density.orders, 1e-6)
+    (:settled(a, a_rounds), :settled(b, b_rounds)) => {
+      expect a.filling == b.filling and a_rounds == b_rounds
+      expect are_near(a.density.charges, places.map(place => b.density.charges[place]), 1e-8)
+      expect are_near(a.density.orders, bond_places.map(place => b.density.orders[place]), 1e-8)
     }
-    (a, b) => expect a is :unsettled(_, _) and b is :unsettled(_, _)
+    (:unsettled(a, _), :unsettled(b, _)) => {
+      expect are_near(a.map(swing => swing.low), places.map(place => b[place].low), 1e-8)
+      expect are_near(a.map(swing => swing.high), places.map(place => b[place].high), 1e-8)
+    }
+    else => panic("it only settled in one order")
   }
+}
+
+test "charges that swing chaotically have the same ranges in any order" {
+  molecule = each(
+    molecule_of("N: S C C C C", "2-1-3 1-4-5-6"),
+    molecule_of("C C C B C C C", "2-1-3-4 1-5-6-7"),
+    molecule_of("C C C C C O: C", "1-2-3-4-5 2-6-7"),
+  )
+  expect settle(molecule) is :unsettled(_, _)
+  expect_same_when_renumbered(molecule, each(1, 2))
 }
 
 test "the order of the atoms doesn't matter" (seed: u64, shuffle: u64) {

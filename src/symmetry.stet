@@ -17,6 +17,31 @@ pub fn bond_class(atom_classes: [Int], bond: Bond) -> Int {
   min(a, b) * atom_classes.size + max(a, b)
 }
 
+// The atoms' indexes, in an order that's the same however the molecule is listed, except that atoms
+// of one class may trade places. It follows the bonds, since a chain is quickest to solve that way.
+pub fn standard_order(atoms: [Atom], bonds: [Bond]) -> List<Int> {
+  skeleton = skeleton_of(atoms.size, bonds)
+  var ranked = classes(atoms, bonds)
+  while first_tie(ranked) is some(chosen) {
+    ranked = refine(skeleton, ranks(List.filled_by(ranked.size, at => (ranked[at], at != chosen))))
+  }
+
+  start = ranked.find(0) else panic("a molecule has atoms")
+
+  // allow(slow-guard): it loops over one start.
+  skeleton.with_sorted_edges((a, b) => ranked[a] < ranked[b]).postorder([start]).map(at => Int(at))
+}
+
+// An atom of the first class that has more than one.
+fn first_tie(ranked: [Int]) -> Int? {
+  rising = ranked.sorted()
+  for at in 1..rising.size {
+    if rising[at] == rising[at - 1] { return ranked.find(rising[at]) }
+  }
+
+  none
+}
+
 fn skeleton_of(atom_count: Size, bonds: [Bond]) -> Graph {
   var neighbors = List.filled(atom_count, List<Int>())
   for bond in bonds {

@@ -24,3 +24,35 @@ test "an atom's class doesn't depend on the listing" (seed: u64, shuffle: u64) {
   found = classes(shuffled.atoms, shuffled.bonds)
   expect places.map(place => found[place]) == classes(molecule.atoms, molecule.bonds)
 }
+
+// Each atom's kind and its neighbors, all in the standard order.
+fn in_standard_order(molecule: Molecule) -> List<(Atom, List<Bool>)> {
+  order = molecule.solving_order
+  expect order.sorted() == List.filled_by(molecule.atoms.size, at => Int(at))
+  order.map(from => {
+    is_bonded = order.map(to => {
+      molecule.bonds.has(Bond { from, to }) or molecule.bonds.has(Bond { from: to, to: from })
+    })
+
+    (molecule.atoms[from], is_bonded)
+  })
+}
+
+test "in the standard order, every listing of a molecule is the same" (seed: u64, shuffle: u64) {
+  molecule = samples.random_molecule(seed)
+  expect in_standard_order(samples.renumbered(molecule, shuffle).0) == in_standard_order(molecule)
+}
+
+test "so is every listing of one whose atoms all have the same neighbors" {
+  molecule = each(
+    ring(12),
+    molecule_of("C ".repeat(8), "1-2-3-4-1-5-6-7-8-5 2-6 3-7 4-8"),
+    molecule_of("C ".repeat(12), "1-2-3-4-5-6-7-8-9-10-11-12-1 1-8 2-12 3-11 4-6 5-10 7-9"),
+  )
+  shuffled = samples.renumbered(molecule, u64(each(0..8))).0
+  expect in_standard_order(shuffled) == in_standard_order(molecule)
+}
+
+test "a chain is solved from end to end" {
+  expect molecule_of("C C O C C", "3-1-4-5-2").solving_order == [2, 0, 3, 4, 1]
+}
