@@ -41,8 +41,8 @@ pub fn BadLine.message(self) -> Text {
 
 pub fn parse(text: Str) -> Listing {
   var listing = Listing {}
-  for index, line in text.lines() {
-    words = line.cut('#').0.words().list()
+  for index, line in lines_of(text) {
+    words = without_comment(line).words().list()
     keyword = words.first() else continue
     listing.add_line(keyword, words[1..]) catch mistake {
       fail BadLine { number: index + 1, mistake }
@@ -50,6 +50,20 @@ pub fn parse(text: Str) -> Listing {
   }
 
   listing
+}
+
+// A carriage return alone ends a line too, or a comment or a name would swallow the next one.
+fn lines_of(text: Str) -> List<Str> { text.lines().flat_map(line => line.split('\r').list()) }
+
+// Chemists write a triple bond as 1#2. As a comment, that would quietly drop the rest of the chain.
+fn without_comment(line: Str) -> Str {
+  for at, byte in line.bytes {
+    is_between_digits =
+      0 < at < line.size - 1 and line[at - 1].is_digit() and line[at + 1].is_digit()
+    if byte == '#' and not is_between_digits { return line[..at] }
+  }
+
+  line
 }
 
 fn Listing.add_line(edit self, keyword: Str, words: [Str]) {

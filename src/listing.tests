@@ -37,3 +37,17 @@ test "a chain needs two or more numbers from 1" {
   expect refusal("bonds 1-2 {word}")
     == "line 1: expected atom numbers from 1, as in 1-2 or 1-2-3, but found '{word}'"
 }
+
+test "a triple bond isn't taken for a comment" {
+  expect refusal("bonds 1-2-3-4-5-6#1")
+    == "line 1: expected atom numbers from 1, as in 1-2 or 1-2-3, but found '1-2-3-4-5-6#1'"
+  comment = each("#", "# 1", "#one", " #1", " # 2#3")
+  expect parse("bonds 1-2{comment}") == Listing { bonds: [Bond { from: 0, to: 1 }] }
+}
+
+test "a comment or a name never swallows the next line" {
+  end = each("\n", "\r\n", "\r")
+  expect parse("name A{end}atoms C # x{end}charge 1{end}")
+    == Listing { name: "A", atoms: [:carbon], charge: 1 }
+  expect refusal("# x{end}{end}name{end}") == "line 3: the name is blank"
+}
