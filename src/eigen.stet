@@ -21,6 +21,7 @@ pub fn zeros(size: Size) -> Matrix { List.filled(size, List.filled(size, 0.0)) }
 // Returns the pairs from the largest value to the smallest.
 pub fn decompose(take matrix: Matrix) -> List<Eigenpair> {
   require matrix.all(row => row.size == matrix.size)
+  claim result.size == (old matrix).size
 
   scale = normalize(edit matrix)
   var form = tridiagonalize(matrix)
@@ -38,9 +39,9 @@ pub fn decompose(take matrix: Matrix) -> List<Eigenpair> {
 // The same, but working through the rows and columns in `order`, which lists each of them once.
 pub fn decompose_in_order(take matrix: Matrix, order: [Int]) -> List<Eigenpair> {
   require order.size == matrix.size
+  claim result.size == order.size
 
-  for edit row in matrix { row = order.map(column => row[column]) }
-  matrix = order.map(row => replace(edit matrix[row], []))
+  matrix = order.map(row => order.map(column => matrix[row][column]))
   var pairs = decompose(matrix)
   for edit pair in pairs {
     reordered = copy pair.vector

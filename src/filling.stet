@@ -17,6 +17,12 @@ pub data Level { start: Size, end: Size } where start < end
 // A molecule's orbitals, deepest first, and the electrons in each.
 pub type Filling { pub readonly depths: List<Depth>, pub readonly electrons: List<Occupancy> }
   claim @electrons.size == @depths.size
+  claim every i in 0..@depths.size {
+    every j in i..@depths.size { @depths[i] >= @depths[j] }
+  }
+
+  // At most two in an orbital. `fill` never panics, so this doesn't lean on Occupancy's own check.
+  claim every count in @electrons { 0 <= count <= 2 }
 
   // Where the energy steps up, either all that's below is full or all that's above is empty.
   claim every step in 1..@depths.size {
@@ -33,6 +39,15 @@ pub type Filling { pub readonly depths: List<Depth>, pub readonly electrons: Lis
     }
   }
 
+  // Nor if they're further apart, but joined by orbitals that are each equal to the next.
+  claim every i in 0..@depths.size {
+    every j in i..@depths.size {
+      if every step in i + 1..j + 1 { @depths[step - 1] - @depths[step] <= 1000 } {
+        (@electrons[i] - @electrons[j]).abs() < 2
+      }
+    }
+  }
+
 pub fn depth_of(betas: F64) -> Depth {
   (betas * F64(depth_per_beta)).round().to_int() else panic("an energy is only a few β")
 }
@@ -43,7 +58,7 @@ pub fn Level.size(self) -> Size { @end - @start }
 
 // Whether the orbital `at` has the same energy as the one before it.
 fn continues_level(depths: [Depth], at: Int) -> Bool {
-  0 < at < depths.size and depths[at - 1] - depths[at] <= same_level_within
+  0 < at < depths.size and i128(depths[at - 1]) - depths[at] <= same_level_within
 }
 
 fn level_around(depths: [Depth], orbital: Size) -> Level {
@@ -71,11 +86,12 @@ fn spread(electrons: Size, orbitals: Size) -> List<Occupancy> {
 }
 
 pub fn fill(take depths: List<Depth>, electrons: Size) -> Filling {
-  require not depths.is_empty() and electrons <= 2 * depths.size
+  proved require not depths.is_empty() and electrons <= 2 * depths.size
   require every i in 0..depths.size {
     every j in i..depths.size { depths[i] >= depths[j] }
   }
 
+  claim never panics
   claim result.depths == old depths
   claim result.electrons.sum() == electrons
 
@@ -89,6 +105,10 @@ pub fn fill(take depths: List<Depth>, electrons: Size) -> Filling {
 
 // The levels, deepest first.
 pub fn Filling.levels(self) -> List<Level> {
+  // No electron is left out of the levels, or is in two of them.
+  claim every level in result { level.end <= @electrons.size }
+  claim result.flat_map(level => @electrons[level.start..level.end]) == @electrons
+
   var levels = List<Level>(), next = 0
   while next < @depths.size {
     level = level_around(@depths, next)

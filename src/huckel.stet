@@ -54,6 +54,7 @@ pub fn matrix_for(molecule: Molecule, density: Density) -> Matrix {
 }
 
 pub fn solve_plain(molecule: Molecule) -> Solution {
+  claim result.filling.electrons.size == molecule.atoms.size
   claim result.filling.electrons.sum()
     == molecule.atoms.sum(atom => atom.electrons) - molecule.charge
 
@@ -62,6 +63,7 @@ pub fn solve_plain(molecule: Molecule) -> Solution {
 
 pub fn solve(molecule: Molecule, take matrix: Matrix) -> Solution {
   require matrix.size == molecule.atoms.size
+  claim result.filling.electrons.size == molecule.atoms.size
   claim result.filling.electrons.sum()
     == molecule.atoms.sum(atom => atom.electrons) - molecule.charge
 

@@ -37,7 +37,9 @@ pub type Outcome =
 
 pub fn settle(molecule: Molecule, max_rounds: Rounds = default_rounds) -> Outcome {
   claim if result is :settled(solution, _) {
-    solution.filling.electrons.sum() == molecule.atoms.sum(atom => atom.electrons) - molecule.charge
+    solution.filling.electrons.size == molecule.atoms.size
+      and solution.filling.electrons.sum()
+        == molecule.atoms.sum(atom => atom.electrons) - molecule.charge
   }
 
   classes = symmetry.classes(molecule.atoms, molecule.bonds)
