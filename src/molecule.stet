@@ -18,6 +18,39 @@ pub type Molecule {
 }
   claim @electrons == @atoms.sum(atom => atom.electrons) - @charge
   claim not @atoms.is_empty() and @electrons <= 2 * @atoms.size
+  claim are_sound(@atoms, @bonds)
+  claim is_one_piece(@atoms.size, @bonds)
+
+// Each bond joins two different atoms that exist, no two join the same pair, and no atom has more
+// than its kind can.
+pub spec fn are_sound(atoms: [Atom], bonds: [Bond]) -> Bool {
+  (every bond in bonds {
+    bond.from < atoms.size and bond.to < atoms.size and bond.from != bond.to
+  })
+    and (every j in 0..bonds.size {
+      every i in 0..j { not joins(bonds[i], bonds[j].from, bonds[j].to) }
+    })
+    and (every at in 0..atoms.size {
+      bonds.count(bond => bond.from == at or bond.to == at) <= atoms[at].max_bonds
+    })
+}
+
+spec fn joins(bond: Bond, a: Int, b: Int) -> Bool {
+  (bond.from == a and bond.to == b) or (bond.from == b and bond.to == a)
+}
+
+// However the atoms are put on two sides, either a bond crosses between them or one side is empty.
+pub spec fn is_one_piece(atom_count: Int, bonds: [Bond]) -> Bool {
+  every sides: List<Bool> {
+    if sides.size == atom_count and none_cross(bonds, sides) {
+      every at in 0..atom_count { sides[at] == sides[0] }
+    }
+  }
+}
+
+spec fn none_cross(bonds: [Bond], sides: [Bool]) -> Bool {
+  every bond in bonds { sides.get(bond.from) == sides.get(bond.to) }
+}
 
 // Why some atoms, bonds and a charge aren't a molecule. Each Size is an atom's index.
 pub type Flaw =
@@ -51,6 +84,13 @@ pub fn Molecule.new(take atoms: List<Atom>, take bonds: List<Bond>, charge: Int)
     result.atoms == old atoms and result.bonds == old bonds and result.charge == charge
   }
 
+  // Nothing else is refused.
+  claim succeeds
+    == (not (old atoms).is_empty()
+      and are_sound(old atoms, old bonds)
+      and is_one_piece((old atoms).size, old bonds)
+      and 0 <= (old atoms).sum(atom => atom.electrons) - charge <= 2 * (old atoms).size)
+
   if atoms.is_empty() { fail Flaw.no_atoms }
   check_bonds(atoms, bonds)
   check_connected(atoms.size, bonds)
@@ -63,8 +103,22 @@ pub fn Molecule.new(take atoms: List<Atom>, take bonds: List<Bond>, charge: Int)
 }
 
 fn check_bonds(atoms: [Atom], bonds: [Bond]) {
+  claim succeeds == are_sound(atoms, bonds)
+
   var neighbors = List.filled(atoms.size, List<Size>())
-  for bond in bonds {
+  for done, bond in bonds {
+    invariant neighbors.size == atoms.size
+    invariant are_sound(atoms, bonds[..done])
+    invariant every at in 0..atoms.size {
+      neighbors[at].size == bonds[..done].count(each => each.from == at or each.to == at)
+    }
+
+    invariant every at in 0..atoms.size {
+      every other in 0..atoms.size {
+        neighbors[at].has(other) == any i in 0..done { joins(bonds[i], at, other) }
+      }
+    }
+
     last = max(bond.from, bond.to)
     if last >= atoms.size { fail Flaw.missing_atom(last) }
     if bond.from == bond.to { fail Flaw.bonded_to_itself(bond.from) }
@@ -79,11 +133,29 @@ fn check_bonds(atoms: [Atom], bonds: [Bond]) {
 
 // The method would move electrons between separate pieces as if they were bonded.
 fn check_connected(atom_count: Size, bonds: [Bond]) {
+  proved require every bond in bonds { bond.from < atom_count and bond.to < atom_count }
+  claim succeeds == is_one_piece(atom_count, bonds)
+
   var pieces = graph.UnionFind.new()
-  for bond in bonds { _ = pieces.union(bond.from, bond.to) }
-  for at in 1..atom_count {
-    if pieces.find(at) != pieces.find(0) { fail Flaw.disconnected(at) }
+  for done, bond in bonds {
+    invariant every at in 0..atom_count { 0 <= pieces.smallest_in_set(at) < atom_count }
+    invariant every i in 0..done {
+      pieces.smallest_in_set(bonds[i].from) == pieces.smallest_in_set(bonds[i].to)
+    }
+
+    invariant every sides: List<Bool> {
+      if sides.size == atom_count and none_cross(bonds, sides) {
+        every at in 0..atom_count { sides[pieces.smallest_in_set(at)] == sides[at] }
+      }
+    }
+
+    _ = pieces.union(bond.from, bond.to)
   }
+
+  labels = pieces.labels(atom_count)
+  is_joined = labels.map(label => label == labels[0])
+  prove none_cross(bonds, is_joined)
+  if is_joined.find(false) is some(at) { fail Flaw.disconnected(at) }
 }
 
 pub fn Molecule.label(self, at: Size) -> Text { @atoms[at].label(at) }

@@ -1,3 +1,5 @@
+import ./model
+
 fn chain(size: Size) -> List<Bond> {
   List.filled_by(size - 1, at => Bond { from: at, to: at + 1 })
 }
@@ -44,4 +46,14 @@ test "each flaw in the bonds is named" {
   expect refusal(carbons, chain(5) + [Bond { from: 1, to: 0 }]) == "the bond 2-1 is listed twice"
   expect refusal([:carbon, :oxygen, :carbon], chain(3))
     == "O2 can have at most 1 bond; if it brings a lone pair, write O:"
+}
+
+// The proof takes these limits from the program's table, so here they're the published ones.
+test "each kind of atom may have as many bonds as README.md says, and no more" {
+  kind = each(model.published)
+  center = atoms.from_symbol(kind.symbol) else panic("unknown symbol")
+  count = each(1..=4)
+  spokes = List.filled_by(count, at => Bond { from: 0, to: at + 1 })
+  verdict = refusal([center] + List.filled(count, Atom.carbon), spokes)
+  expect if count <= kind.max_bonds { verdict == "accepted" } else { verdict.contains("at most") }
 }
