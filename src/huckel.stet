@@ -54,6 +54,8 @@ pub fn matrix_for(molecule: Molecule, density: Density) -> Matrix {
 }
 
 pub fn solve_plain(molecule: Molecule) -> Solution {
+  claim result.density.charges.size == molecule.atoms.size
+  claim result.density.orders.size == molecule.bonds.size
   claim result.filling.electrons.size == molecule.atoms.size
   claim result.filling.electrons.sum()
     == molecule.atoms.sum(atom => atom.electrons) - molecule.charge
@@ -63,6 +65,8 @@ pub fn solve_plain(molecule: Molecule) -> Solution {
 
 pub fn solve(molecule: Molecule, take matrix: Matrix) -> Solution {
   require matrix.size == molecule.atoms.size
+  claim result.density.charges.size == molecule.atoms.size
+  claim result.density.orders.size == molecule.bonds.size
   claim result.filling.electrons.size == molecule.atoms.size
   claim result.filling.electrons.sum()
     == molecule.atoms.sum(atom => atom.electrons) - molecule.charge

@@ -35,11 +35,34 @@ pub type Outcome =
   | settled(solution: Solution, rounds: Rounds)
   | unsettled(swings: List<Swing>, rounds: Rounds)
 
+// The limit is written out, so that loosening `tolerance` can't loosen the claim too.
+spec fn agree(found: [F64], assumed: [F64]) -> Bool {
+  found.size == assumed.size
+    and every at in 0..found.size { (found[at] - assumed[at]).abs() <= 1e-9 }
+}
+
 pub fn settle(molecule: Molecule, max_rounds: Rounds = default_rounds) -> Outcome {
   claim if result is :settled(solution, _) {
     solution.filling.electrons.size == molecule.atoms.size
       and solution.filling.electrons.sum()
         == molecule.atoms.sum(atom => atom.electrons) - molecule.charge
+  }
+
+  // A settled solution comes from a matrix that was built on its own charges and bond orders.
+  claim if result is :settled(solution, _) {
+    last huckel.matrix_for(built_for, assumed) returned built
+      and last huckel.solve(solved_for, matrix) returned found
+      and built_for == molecule
+      and solved_for == molecule
+      and identical(matrix, built)
+      and identical(found, solution)
+      and agree(solution.density.charges, assumed.charges)
+      and agree(solution.density.orders, assumed.orders)
+  }
+
+  claim match result {
+    :settled(_, rounds) => rounds <= max_rounds
+    :unsettled(swings, rounds) => rounds == max_rounds and swings.size == molecule.atoms.size
   }
 
   classes = symmetry.classes(molecule.atoms, molecule.bonds)
