@@ -9,6 +9,7 @@ import ./listing
 import ./molecule { Molecule }
 import ./report
 import ./settling
+import ./sites
 
 // Solves a flat molecule's π electron levels by the Hückel method. FILE, or standard input, lists
 // the molecule in lines such as "atoms N: C C C C", "bonds 1-2-3-4-5-1" and "charge 0".
@@ -43,6 +44,39 @@ fn print(text: Str) {
 
 // Returns the exit code.
 fn run(options: Options) -> u8 {
+  // The molecule that's checked is the one that was listed, and it's the one that's solved.
+  claim before Molecule.new(atoms, bonds, charge) {
+    last listing.parse returned listed
+      and atoms == listed.atoms
+      and bonds == listed.bonds
+      and charge == (options.charge else listed.charge else 0)
+  }
+
+  claim before huckel.solve(solved, _) { last Molecule.new returned checked and solved == checked }
+
+  // What's reported is what settling found.
+  claim before report.repeated(_, reported, outcome) {
+    last settling.settle(solved, _) returned found
+      and reported == solved
+      and identical(outcome, found)
+  }
+
+  // Nothing is printed for a molecule that's refused.
+  claim before print(_) { Molecule.new returned _ }
+
+  // With feedback, sites are only ranked, and the exit code is only 0, if the run settled.
+  claim before sites.rank(_, _) {
+    options.plain or last settling.settle returned :settled(_, _)
+  }
+
+  claim if succeeds {
+    if options.plain or last settling.settle returned :settled(_, _) {
+      result == 0
+    } else {
+      result == 3
+    }
+  }
+
   listed = listing.parse(read_input(options.file)) catch listing.BadLine(bad) {
     fail Failure { exit_code: bad_molecule, message: bad.message() }
   }
