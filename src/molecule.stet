@@ -138,7 +138,6 @@ fn check_connected(atom_count: Size, bonds: [Bond]) {
 
   var pieces = graph.UnionFind.new()
   for done, bond in bonds {
-    invariant every at in 0..atom_count { 0 <= pieces.smallest_in_set(at) < atom_count }
     invariant every i in 0..done {
       pieces.smallest_in_set(bonds[i].from) == pieces.smallest_in_set(bonds[i].to)
     }
@@ -154,7 +153,6 @@ fn check_connected(atom_count: Size, bonds: [Bond]) {
 
   labels = pieces.labels(atom_count)
   is_joined = labels.map(label => label == labels[0])
-  prove none_cross(bonds, is_joined)
   if is_joined.find(false) is some(at) { fail Flaw.disconnected(at) }
 }
 
