@@ -17,13 +17,8 @@ const tolerance = 1e-9
 const largest_step = 1.0 / 2.0
 const smallest_step = 1.0 / 32.0
 
-// Values that are closer than this part of a round's largest move differ only by rounding. Errors
-// are largest while two levels nearly cross, and then the moves are large too.
-const relative_noise = 1e-5
-const least_noise = 1e-11
-
-// Two levels may also stay a few millionths apart as the moves die down, and rounding then shifts a
-// charge by up to a hundredth of this. It's too coarse for any but atoms or bonds that look alike.
+// Twins are atoms, or bonds, that are alike by symmetry. Rounding can set their values a hundredth
+// of this apart, when two levels nearly tie. Any that differ by more only looked like twins.
 const noise_between_twins = 1e-7
 
 // The range that an atom's charge moved in.
@@ -84,9 +79,6 @@ pub fn settle(molecule: Molecule, max_rounds: Rounds = default_rounds) -> Outcom
     target = with_equal_twins(solution.density, molecule, classes)
     move_toward(edit assumed.charges, target.charges, step)
     move_toward(edit assumed.orders, target.orders, step)
-    noise = max(relative_noise * step * largest_mismatch, least_noise)
-    even_out(edit assumed.charges, noise, _ => 0)
-    even_out(edit assumed.orders, noise, _ => 0)
     last_mismatch = mismatch
   }
 
@@ -108,27 +100,24 @@ fn move_toward(edit values: [F64], targets: [F64], step: F64) {
   for at, target in targets { values[at] += step * (target - values[at]) }
 }
 
-// Twins are atoms, or bonds, that are alike by symmetry.
+// In some symmetric molecules the feedback would multiply the slightest difference between twins,
+// until it bent the molecule to a side that rounding had chosen.
 fn with_equal_twins(take density: Density, molecule: Molecule, classes: [Int]) -> Density {
-  even_out(edit density.charges, noise_between_twins, at => classes[at])
-  even_out(
-    edit density.orders,
-    noise_between_twins,
-    at => symmetry.bond_class(classes, molecule.bonds[at]),
-  )
+  even_out(edit density.charges, at => classes[at])
+  even_out(edit density.orders, at => symmetry.bond_class(classes, molecule.bonds[at]))
   density
 }
 
-// Makes values of one class that differ only by rounding exactly equal. In some symmetric molecules
-// the feedback would multiply that difference until it bent the molecule, to a side that the order
-// of the atoms had chosen.
-fn even_out(edit values: [F64], noise: F64, class_of: fn(Int) -> Int) {
+// Makes values of one class that differ only by rounding exactly equal.
+fn even_out(edit values: [F64], class_of: fn(Int) -> Int) {
   rising = List.filled_by(values.size, at => at).sorted_by(at => (class_of(at), values[at]))
   var start = 0
   for end in 1..=rising.size {
     if rising.get(end) is some(next) {
       last = rising[end - 1]
-      if class_of(next) == class_of(last) and values[next] - values[last] <= noise { continue }
+      if class_of(next) == class_of(last) and values[next] - values[last] <= noise_between_twins {
+        continue
+      }
     }
 
     alike = rising[start..end]

@@ -163,3 +163,13 @@ test "nor when the plain method's levels start a hair apart" {
   expect are_near(swings.map(swing => swing.low), turned.map(swing => swing.low), 1e-6)
   expect are_near(swings.map(swing => swing.high), turned.map(swing => swing.high), 1e-6)
 }
+
+test "bonds are kept alike too" {
+  molecule = molecule_of("C N: O: C C C ".repeat(2), "4-3-2-1-5-6-7-8-9-10 1-12-11-2 5-8 7-11")
+  expect settle(samples.renumbered(molecule, u64(each(0..8))).0) is :settled(_, _)
+}
+
+test "bonds that only look alike may differ" {
+  rings = molecule_of("O: C C ".repeat(3), "1-2-3-1 4-5-6-4 7-8-9-7 2-6 5-9 8-3", 2)
+  expect_agrees_with_model(rings, settled(rings))
+}
