@@ -37,3 +37,19 @@ test "there's an arrow for each electron, and a line for each orbital" (steps: L
   energies = text.lines().filter(line => line.contains("─")).map(line => line.cut_text("β").0)
   expect Set.of(energies).size == energies.size
 }
+
+test "levels just over a millionth apart are told apart, wherever they fall" {
+  lower = each(0, 499, 500, 501, -500, 999_999_500)
+  lines = draw(filling.fill([lower + 1001, lower], 2)).lines()
+  expect lines[1].cut_text("β").0 != lines[2].cut_text("β").0
+  expect lines[1].ends_with("lowest empty") and lines[2].ends_with("highest full")
+}
+
+test "a level with one pair and one single electron" {
+  expect drawn([2.0, 1.0, 1.0], 5) == [
+    "  α + 1.000β  ─↑↓─  ─↑──  partly filled",
+    "  α + 2.000β     ─↑↓─",
+    "  The electrons' energies add up to 5α + 7.000β.",
+    "  Open shell, with 1 unpaired electron.",
+  ]
+}

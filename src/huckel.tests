@@ -63,3 +63,10 @@ test "the plain method agrees with the model" (seed: u64) {
   expect are_near(solved.density.charges, wanted.charges, 1e-9)
   expect are_near(solved.density.orders, wanted.orders, 1e-9)
 }
+
+test "which end of a bond is listed first doesn't even change the rounding" {
+  charge = each(-3..=3)
+  forward = molecule_of("C ".repeat(5), "1-2 2-3 3-4 4-5 5-1", charge)
+  backward = molecule_of("C ".repeat(5), "2-1 3-2 4-3 5-4 1-5", charge)
+  expect solve_plain(forward) == solve_plain(backward)
+}

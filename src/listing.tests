@@ -51,3 +51,5 @@ test "a comment or a name never swallows the next line" {
     == Listing { name: "A", atoms: [:carbon], charge: 1 }
   expect refusal("# x{end}{end}name{end}") == "line 3: the name is blank"
 }
+
+test "bonds may take several lines" { expect parse("bonds 1-2\nbonds 2-3") == parse("bonds 1-2-3") }

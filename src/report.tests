@@ -107,3 +107,21 @@ test "an unsettled report shows each charge's range over the later half of the r
     rounding,
   )
 }
+
+test "a plain report doesn't say that it settled" {
+  molecule = samples.chain(4)
+  expect plain("M", molecule, huckel.solve_plain(molecule)).lines()[1]
+    == "Plain Hückel: charges and bond lengths aren't fed back."
+}
+
+test "a ring that gains or loses a little over 0.05|β| gets a verdict" {
+  expect ring_stability(molecule_of("C ".repeat(8), "1-2-3-4-5-6-1-7 2-8"))
+    .contains("+0.059|β|: the ring makes it more stable (aromatic)")
+  expect ring_stability(molecule_of("C ".repeat(8), "1-2-3-4-1-5 2-6 3-7 4-8"))
+    .contains("-0.072|β|: the ring makes it less stable (antiaromatic)")
+}
+
+test "Hückel's rule is only mentioned for an even number of electrons" {
+  charge = each(-2..=2)
+  expect ring_stability(samples.ring(6, charge)).contains("Hückel's rule") == (charge % 2 == 0)
+}

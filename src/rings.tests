@@ -19,6 +19,7 @@ test "only a molecule with one ring has one" {
   expect energy(chain(6)) is none
   expect energy(naphthalene()) is none
   expect is_bare_ring(ring(5)) and not is_bare_ring(fulvene()) and not is_bare_ring(chain(3))
+  expect not is_bare_ring(naphthalene())
 }
 
 test "a ring gains with 4n + 2 electrons, and loses with 4n" {

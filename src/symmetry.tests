@@ -56,3 +56,10 @@ test "so is every listing of one whose atoms all have the same neighbors" {
 test "a chain is solved from end to end" {
   expect molecule_of("C C O C C", "3-1-4-5-2").solving_order == [2, 0, 3, 4, 1]
 }
+
+test "two bonds have the same class just when their atoms do, whichever end is first" {
+  (a, b, c, d) = (each(0..3), each(0..3), each(0..3), each(0..3))
+  is_same =
+    bond_class([0, 1, 2], Bond { from: a, to: b }) == bond_class([0, 1, 2], Bond { from: c, to: d })
+  expect is_same == ((a, b) == (c, d) or (a, b) == (d, c))
+}

@@ -34,3 +34,9 @@ expect_text out usage
 printf 'atoms C C C C C C\nbonds 1-2-3-4-5 2-6\ncharge 1\n' > hopping
 expect_exit 3 "$PROGRAM" hopping
 expect_text out 'no sites are ranked'
+
+# An answer that couldn't be written isn't a success.
+if [ -w /dev/full ]; then
+  expect_exit 2 sh -c '"$PROGRAM" cyclobutadiene > /dev/full'
+  expect_text err 'the output is incomplete'
+fi
