@@ -12,7 +12,7 @@
 3. Levels of equal energy are filled singly before any is paired, and no electron sits above an orbital that has room.
 4. When a run says "settled", the charges and bond lengths that it prints agree with the orbitals that it prints.
 5. Charges that keep oscillating are reported as unsettled, and no site is ranked.
-6. Listing the same molecule's atoms in another order doesn't change its chemistry.
+6. Listing the same molecule's atoms or bonds in another order doesn't change its chemistry, whether it settles, or the ranges of an unsettled run.
 7. A mistake in the molecule is refused with a reason, and never solved as some other molecule.
 
 ## Other rules

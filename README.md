@@ -76,6 +76,7 @@ List only the atoms that share π electrons, so no hydrogens, and list a double 
 - An atom with π charge q has the energy α + (h + 1.4 q)β.
 - A bond of π order p is as long as its atoms' radii, less 0.18 p Å. Its entry in the matrix is β times both atoms' k, times exp(0.18 (p - 2/3) / 0.3106), so a shorter bond is stronger.
 - `--plain` leaves q and p out of the matrix, and solves it once. Otherwise that's the starting point, and each round moves q and p part of the way to what the orbitals say. The run is settled when they agree within 10⁻⁹, and unsettled if they don't within 1,000 rounds, or `--rounds`.
+- The atoms are solved in a standard order, so that even the rounding doesn't depend on how they were listed. Atoms and bonds that are alike by symmetry are kept exactly alike.
 - A molecule with just one ring also gets its topological resonance energy, which always comes from the plain method.
 
 It's a teaching model, good for trends. To compare total energies, use `--plain`, since with feedback the sum leaves out the cost of squeezing bonds and counts the charges' effect twice.
@@ -84,15 +85,30 @@ There's no limit on size, but time grows with the cube of the atoms and memory w
 
 ## What's proved, and what's tested
 
-Proved, for whatever energies the solver finds:
-- The electrons placed total exactly what the atoms and the charge supply.
-- Of two orbitals of equal energy, one is never paired while the other is empty. Energies within a millionth of β are equal.
+**Proved** of the filling, for whatever energies the solver finds:
+- The electrons placed total exactly what the atoms and the charge supply, in one orbital for each atom.
+- No orbital holds more than two electrons, and placing them never stops the program for lack of room.
+- Of two orbitals of equal energy, one is never paired while the other is empty. Energies are equal if they're within a millionth of β, or are joined by a chain of such energies.
 - No electron is placed above a lower level that has room.
-- The report of an unsettled run never ranks the sites.
 
-Checked on every run: no orbital holds more than two electrons, and "settled" is only said once the charges and bond orders agree with the orbitals.
+These proofs stop at the electrons that are placed. Drawing them is only tested, and so is how many each kind of atom brings.
 
-Only tested:
-- Finding the orbitals, charges and bond orders, against textbook values and against a separate, slow version on random molecules.
-- That oscillating charges are found to be unsettled, and that the order of the atoms doesn't change the answer.
-- Reading the molecule, how many electrons each kind of atom brings, the resonance energy, the ranking, and that the printed diagram shows the electrons that were placed.
+**Proved** of the molecule:
+- It's accepted just when it has an atom, each bond joins two different atoms that exist, no bond is repeated in either direction, no atom has more bonds than its kind allows, it's in one piece, and its charge leaves from no electrons to two for each atom.
+- The atoms, bonds and charge that were read are the ones that are solved, apart from `--charge`, and a molecule that's refused gets no report.
+
+These start from what was read. Reading the text, each kind's limit and the reason that a refusal gives are only tested.
+
+**Proved** of settling:
+- An unsettled run never ranks the sites, and exits with 3 once its report is written.
+- A run is only called settled if its levels, charges and bond orders all come from one matrix, which was built on charges and bond orders that are each within 10⁻⁹ of those. The loop gets there by checking this in every round, and what's proved is that nothing gets past that check.
+
+Whether the matrix, its orbitals and the charges from them are worked out correctly is only tested. So is that ordinary molecules do settle, and that the oscillating ones in the tests don't.
+
+**Checked on every run:** that the solver's energies are finite and in order, and that it converged. If not, the program stops with no report.
+
+**Only tested:**
+- The levels, charges, π electrons, bond orders, lengths and ranks, as they're printed, against a separate, slow version on random molecules and on every kind of atom. That version takes its parameters from the table above, which the program's own table has to match. Nothing checks that table against the papers.
+- The same numerics against textbook values, and the resonance energy against published ones.
+- The ranges in an unsettled report, against the slow version for up to 20 rounds, and in one whole report of 1,000.
+- That the order of the atoms and bonds doesn't change the answer, and that symmetric molecules stay symmetric. The standard order tells atoms apart by their distances and their neighbors. Where that can't tell two unlike atoms apart, the listing breaks the tie, and could change the rounding that an oscillating run magnifies. No test has met such a molecule.
