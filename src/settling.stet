@@ -72,7 +72,12 @@ pub fn settle(molecule: Molecule, max_rounds: Rounds = default_rounds) -> Outcom
     // This is the whole mismatch, and not the step taken, so that small steps can't pass for calm.
     mismatch = difference(solution.density, assumed)
     largest_mismatch = mismatch.map(x => x.abs()).max() else panic("a molecule has atoms")
-    if largest_mismatch <= tolerance { return :settled(solution, round) }
+    if largest_mismatch <= tolerance {
+      // A NaN anywhere would have made the largest a NaN, so each one is within the tolerance.
+      prove every at in 0..mismatch.size { mismatch[at].abs() <= tolerance }
+      return :settled(solution, round)
+    }
+
     if round > max_rounds / 2 { widen(edit swings, solution.density.charges) }
 
     step = next_step(step, last_mismatch, mismatch)
