@@ -145,6 +145,13 @@ test "the charge comes from the option, or else from the file" with scenarios {
   })
 }
 
+test "a charge after a word processor's line break is read" with scenarios {
+  with_tool(() => {
+    expect run_command("", input: "atoms C C C\nbonds 1-2-3 # allyl\u{2028}charge 1").stdout
+      .starts_with("Molecule: 3 atoms, 2 bonds, charge +1, 2 π electrons\n")
+  })
+}
+
 test "each refusal has a reason and an exit code" with scenarios {
   with_tool(() => {
     write_file("latin1", [u8(0xe9)])
