@@ -1,3 +1,5 @@
+import unicode
+
 fn refusal(text: Str) -> Text {
   _ = parse(text) catch bad { return bad.message() }
   "accepted"
@@ -45,8 +47,21 @@ test "a triple bond isn't taken for a comment" {
   expect parse("bonds 1-2{comment}") == Listing { bonds: [Bond { from: 0, to: 1 }] }
 }
 
+// All of Unicode's white space that isn't a space or a tab, since an editor may break a line there.
+fn line_endings() -> List<Text> {
+  var endings: List<Text> = ["\r\n"]
+  for code in 0..=0x10ffff {
+    c = Char.of(u32(code)) else continue
+    if c.is_space() and c != '\t' and unicode.category(c) is not :space_separator {
+      endings.push("{c}")
+    }
+  }
+
+  endings
+}
+
 test "a comment or a name never swallows the next line" {
-  end = each("\n", "\r\n", "\r")
+  end = each(line_endings())
   expect parse("name A{end}atoms C # x{end}charge 1{end}")
     == Listing { name: "A", atoms: [:carbon], charge: 1 }
   expect refusal("# x{end}{end}name{end}") == "line 3: the name is blank"
