@@ -17,7 +17,8 @@
 
 ## Other rules
 - A molecule in separate pieces is refused, since the method would move electrons between them. Whether it can really lie flat isn't checked, beyond each atom's number of bonds, and it needn't contain carbon.
-- A `#` between two digits doesn't start a comment, so a triple bond written as `6#1` is refused. A carriage return alone ends a line.
+- A `#` between two digits doesn't start a comment, so a triple bond written as `6#1` is refused.
+- Each of Unicode's line breaks ends a line, including a carriage return alone, a vertical tab, a form feed and a word processor's line separator.
 - A charge is refused if it would leave fewer than no electrons, or more than two for each atom.
 - A partly filled level's electrons are shared evenly among its orbitals when charges and bond orders are worked out. The diagram shows whole electrons.
 - Orbitals are one level if each is within a millionth of β of the next. The diagram adds decimal places when it needs them to tell two levels apart.

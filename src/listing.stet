@@ -4,6 +4,7 @@
 //     atoms N: C C C C    # numbered from 1
 //     bonds 1-2-3-4-5-1
 //     charge 0
+import unicode
 import ./atoms { Atom }
 import ./molecule { Bond }
 
@@ -52,8 +53,14 @@ pub fn parse(text: Str) -> Listing {
   listing
 }
 
-// A carriage return alone ends a line too, or a comment or a name would swallow the next one.
-fn lines_of(text: Str) -> List<Str> { text.lines().flat_map(line => line.split('\r').list()) }
+// Wherever an editor may show a new line, we start one, or a comment or a name would swallow it.
+fn lines_of(text: Str) -> List<Str> {
+  text.lines().flat_map(line => unicode.split_where(line, is_line_break))
+}
+
+fn is_line_break(c: Char) -> Bool {
+  c is '\r' | '\u{b}' | '\u{c}' | '\u{85}' | '\u{2028}' | '\u{2029}'
+}
 
 // Chemists write a triple bond as 1#2. As a comment, that would quietly drop the rest of the chain.
 fn without_comment(line: Str) -> Str {
