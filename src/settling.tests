@@ -118,6 +118,13 @@ test "charges that swing chaotically have the same ranges in any order" {
   expect_same_when_renumbered(molecule, each(1, 2))
 }
 
+test "so do those of a molecule whose unlike atoms have the same distances and neighbors" {
+  molecule =
+    molecule_of("C C C C B B B B C C C C", "5-6-7-8-5 5-10 6-9 7-11 8-12 1-9-4-10-2-11-3-12-1", -2)
+  expect settle(molecule) is :unsettled(_, _)
+  expect_same_when_renumbered(molecule, u64(each(0..4)))
+}
+
 test "the order of the atoms doesn't matter" (seed: u64, shuffle: u64) {
   expect_same_when_renumbered(samples.random_molecule(seed), shuffle)
 }
