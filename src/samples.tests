@@ -53,6 +53,38 @@ pub fn random_molecule(seed: u64) -> Molecule {
   Molecule(kinds, bonds, charge) catch flaw { panic("{flaw.message()}") }
 }
 
+// Up to 18 atoms in groups, where the atoms of a group have the same kind and neighbors from the
+// same groups. So they all look alike from nearby, whether or not they're alike by symmetry.
+pub fn random_look_alikes(seed: u64) -> Molecule {
+  var rng = random.new(seed)
+  loop {
+    (groups, size) = (1 + rng.below(3), 2 + rng.below(5))
+    var bonds = List<Bond>(), partners = List.filled_by(size, at => Int(at))
+    for _ in 0..12 {
+      (first, second) = (rng.below(groups) * size, rng.below(groups) * size)
+      rng.shuffle(edit partners)
+      var more = copy bonds
+      for at, partner in partners {
+        (a, b) = (first + at, second + partner)
+        more.push_unique(Bond { from: min(a, b), to: max(a, b) })
+      }
+
+      if more.all(bond => {
+        bond.from != bond.to and bond_count(more, bond.from) <= 3 and bond_count(more, bond.to) <= 3
+      }) {
+        bonds = more
+      }
+    }
+
+    var kinds = List<Atom>()
+    for _ in 0..groups {
+      kinds.grow_by(size, [Atom.carbon, :carbon, :boron, :nitrogen_pair][rng.below(4)])
+    }
+
+    return Molecule(kinds, bonds, 0) catch _ { continue }
+  }
+}
+
 fn bond_count(bonds: [Bond], at: Int) -> Int {
   bonds.count(bond => bond.from == at or bond.to == at)
 }

@@ -53,6 +53,14 @@ test "so is every listing of one whose atoms all have the same neighbors" {
   expect in_standard_order(shuffled) == in_standard_order(molecule)
 }
 
+test "so is every listing of one whose atoms may only look alike" (seed: u64) {
+  for shuffle in 0..20 {
+    molecule = samples.random_look_alikes(seed +% u64(shuffle))
+    shuffled = samples.renumbered(molecule, u64(shuffle)).0
+    expect in_standard_order(shuffled) == in_standard_order(molecule)
+  }
+}
+
 test "a chain is solved from end to end" {
   expect molecule_of("C C O C C", "3-1-4-5-2").solving_order == [2, 0, 3, 4, 1]
 }
