@@ -111,4 +111,4 @@ Whether the matrix, its orbitals and the charges from them are worked out correc
 - The levels, charges, π electrons, bond orders, lengths and ranks, as they're printed, against a separate, slow version on random molecules and on every kind of atom. That version takes its parameters from the table above, which the program's own table has to match. Nothing checks that table against the papers.
 - The same numerics against textbook values, and the resonance energy against published ones.
 - The ranges in an unsettled report, against the slow version for up to 20 rounds, and in one whole report of 1,000.
-- That the order of the atoms and bonds doesn't change the answer, and that symmetric molecules stay symmetric. The standard order tells atoms apart by their distances and their neighbors. Where that can't tell two unlike atoms apart, the listing breaks the tie, and could change the rounding that an oscillating run magnifies. No test has met such a molecule.
+- That the order of the atoms and bonds doesn't change the answer, and that symmetric molecules stay symmetric. That includes molecules whose atoms look alike from nearby, but aren't symmetric.
