@@ -180,3 +180,17 @@ test "bonds that only look alike may differ" {
   rings = molecule_of("O: C C ".repeat(3), "1-2-3-1 4-5-6-4 7-8-9-7 2-6 5-9 8-3", 2)
   expect_agrees_with_model(rings, settled(rings))
 }
+
+test "atoms that only look alike may differ by very little" {
+  molecule = molecule_of(
+    "C ".repeat(8)
+      + "N: ".repeat(4)
+      + "C ".repeat(8)
+      + "S: S: S: S: "
+      + "O: N: ".repeat(4)
+      + "S: S: S: S: O: O: O: O:",
+    "9-11-10-12-9 13-19-25-26-5-35-11 14-20-27-28-6-34-10 16-18-29-30-7-33-9 15-17-31-32-8-36-12 "
+      + "18-21-22-19 17-23-24-20 1-37-6 2-38-7 3-39-8 4-40-5",
+  )
+  expect_agrees_with_model(molecule, settled(molecule))
+}
