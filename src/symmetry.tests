@@ -25,17 +25,70 @@ test "an atom's class doesn't depend on the listing" (seed: u64, shuffle: u64) {
   expect places.map(place => found[place]) == classes(molecule.atoms, molecule.bonds)
 }
 
+fn are_bonded(molecule: Molecule, from: Int, to: Int) -> Bool {
+  molecule.bonds.has(Bond { from, to }) or molecule.bonds.has(Bond { from: to, to: from })
+}
+
+// Every way to map the molecule onto itself, found by trying each place for one atom after another.
+fn all_symmetries(molecule: Molecule) -> List<Map<Int, Int>> {
+  everyone = List.filled_by(molecule.atoms.size, at => Int(at))
+  var found: List<Map<Int, Int>> = [Map()], placed = List<Int>()
+  while placed.size < everyone.size {
+    atom = everyone.first_where(at => {
+      not placed.has(at) and placed.any(other => are_bonded(molecule, at, other))
+    }) else 0
+
+    var longer = List<Map<Int, Int>>()
+    for partial in found {
+      for place in everyone {
+        fits = partial.all((other, taken) => {
+          taken != place and are_bonded(molecule, atom, other) == are_bonded(molecule, place, taken)
+        })
+
+        if fits and molecule.atoms[atom] == molecule.atoms[place] {
+          var extended = partial
+          extended[atom] = place
+          longer.push(extended)
+        }
+      }
+    }
+
+    found = longer
+    placed.push(atom)
+  }
+
+  found
+}
+
+fn expect_true_twins(molecule: Molecule) {
+  (symmetries, found) = (all_symmetries(molecule), classes(molecule.atoms, molecule.bonds))
+  for a in 0..molecule.atoms.size {
+    for b in 0..a {
+      expect (found[a] == found[b]) == symmetries.any(moved => moved[a] == b)
+    }
+  }
+
+  for a, first in molecule.bonds {
+    for second in molecule.bonds[..a] {
+      ends = [second.from, second.to]
+      expect (bond_class(found, first) == bond_class(found, second))
+        == symmetries.any(moved => ends.has(moved[first.from]) and ends.has(moved[first.to]))
+    }
+  }
+}
+
+test "atoms, or bonds, are twins just when a symmetry takes one to the other" (seed: u64) {
+  expect_true_twins(samples.random_molecule(seed))
+  for offset in 0..5 {
+    expect_true_twins(samples.random_look_alikes(seed +% u64(offset)))
+  }
+}
+
 // Each atom's kind and its neighbors, all in the standard order.
 fn in_standard_order(molecule: Molecule) -> List<(Atom, List<Bool>)> {
   order = molecule.solving_order
   expect order.sorted() == List.filled_by(molecule.atoms.size, at => Int(at))
-  order.map(from => {
-    is_bonded = order.map(to => {
-      molecule.bonds.has(Bond { from, to }) or molecule.bonds.has(Bond { from: to, to: from })
-    })
-
-    (molecule.atoms[from], is_bonded)
-  })
+  order.map(from => (molecule.atoms[from], order.map(to => are_bonded(molecule, from, to))))
 }
 
 test "in the standard order, every listing of a molecule is the same" (seed: u64, shuffle: u64) {
