@@ -71,7 +71,9 @@ pub fn solve(molecule: Molecule, take matrix: Matrix) -> Solution {
   claim result.filling.electrons.sum()
     == molecule.atoms.sum(atom => atom.electrons) - molecule.charge
 
-  orbitals = eigen.decompose_in_order(matrix, molecule.solving_order)
+  // Rounding errors depend on the order of the arithmetic, and charges that oscillate magnify them.
+  // The standard order makes them the same however the molecule was listed.
+  orbitals = eigen.decompose_in_order(matrix, molecule.symmetry.standard_order)
   filled =
     filling.fill(orbitals.map(orbital => filling.depth_of(orbital.value)), molecule.electrons)
   Solution { density: density_of(molecule, orbitals, filled), filling: filled }

@@ -1,7 +1,7 @@
 // A molecule that has been checked, so that the solver can take it as it is.
 import graph
 import ./atoms { Atom }
-import ./symmetry
+import ./symmetry { Symmetry }
 
 // Joins the atoms at two indexes.
 pub data Bond { from: Size, to: Size }
@@ -11,10 +11,7 @@ pub type Molecule {
   pub readonly bonds: List<Bond>,
   pub readonly charge: Int,
   pub readonly electrons: Size,
-
-  // Rounding errors depend on the order of the arithmetic, and charges that oscillate magnify them.
-  // Solving in this order makes them the same however the molecule was listed.
-  pub readonly solving_order: List<Int>,
+  pub readonly symmetry: Symmetry,
 }
   claim @electrons == @atoms.sum(atom => atom.electrons) - @charge
   claim not @atoms.is_empty() and @electrons <= 2 * @atoms.size
@@ -98,8 +95,13 @@ pub fn Molecule.new(take atoms: List<Atom>, take bonds: List<Bond>, charge: Int)
   supplied = atoms.sum(atom => atom.electrons)
   lowest = supplied - 2 * atoms.size
   if not (lowest <= charge <= supplied) { fail Flaw.impossible_charge(lowest, supplied) }
-  solving_order = symmetry.standard_order(atoms, bonds)
-  Molecule { atoms, bonds, charge, electrons: supplied - charge, solving_order }
+  Molecule {
+    symmetry: symmetry.of(atoms, bonds),
+    atoms,
+    bonds,
+    charge,
+    electrons: supplied - charge,
+  }
 }
 
 fn check_bonds(atoms: [Atom], bonds: [Bond]) {

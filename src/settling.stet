@@ -3,7 +3,7 @@
 import ./eigen
 import ./huckel { Density, Solution }
 import ./molecule { Molecule }
-import ./symmetry
+import ./symmetry { Symmetry }
 
 pub type Rounds = Int where it >= 1, "must be at least 1"
 
@@ -17,9 +17,9 @@ const tolerance = 1e-9
 const largest_step = 1.0 / 2.0
 const smallest_step = 1.0 / 32.0
 
-// Twins are atoms, or bonds, that are alike by symmetry. Rounding can set their values a hundredth
-// of this apart, when two levels nearly tie. Any that differ by more only looked like twins.
-const noise_between_twins = 1e-7
+// Atoms or bonds that only look alike may still be equal but for rounding, as around the hub of a
+// pinwheel. They may also really differ, so this has to be too small to keep a run from settling.
+const noise_between_look_alikes = tolerance / 10.0
 
 // The range that an atom's charge moved in.
 pub data Swing { low: F64, high: F64 }
@@ -60,8 +60,7 @@ pub fn settle(molecule: Molecule, max_rounds: Rounds = default_rounds) -> Outcom
     :unsettled(swings, rounds) => rounds == max_rounds and swings.size == molecule.atoms.size
   }
 
-  classes = symmetry.classes(molecule.atoms, molecule.bonds)
-  var assumed = with_equal_twins(huckel.solve_plain(molecule).density, molecule, classes)
+  var assumed = with_equal_twins(huckel.solve_plain(molecule).density, molecule.symmetry)
   var step = largest_step
   var last_mismatch = List.filled(molecule.atoms.size + molecule.bonds.size, 0.0)
   var swings =
@@ -81,7 +80,7 @@ pub fn settle(molecule: Molecule, max_rounds: Rounds = default_rounds) -> Outcom
     if round > max_rounds / 2 { widen(edit swings, solution.density.charges) }
 
     step = next_step(step, last_mismatch, mismatch)
-    target = with_equal_twins(solution.density, molecule, classes)
+    target = with_equal_twins(solution.density, molecule.symmetry)
     move_toward(edit assumed.charges, target.charges, step)
     move_toward(edit assumed.orders, target.orders, step)
     last_mismatch = mismatch
@@ -107,22 +106,23 @@ fn move_toward(edit values: [F64], targets: [F64], step: F64) {
 
 // In some symmetric molecules the feedback would multiply the slightest difference between twins,
 // until it bent the molecule to a side that rounding had chosen.
-fn with_equal_twins(take density: Density, molecule: Molecule, classes: [Int]) -> Density {
-  even_out(edit density.charges, at => classes[at])
-  even_out(edit density.orders, at => symmetry.bond_class(classes, molecule.bonds[at]))
+fn with_equal_twins(take density: Density, symmetry: Symmetry) -> Density {
+  even_out(edit density.charges, symmetry.atom_twins, F64.infinity())
+  even_out(edit density.orders, symmetry.bond_twins, F64.infinity())
+  even_out(edit density.charges, symmetry.atom_looks, noise_between_look_alikes)
+  even_out(edit density.orders, symmetry.bond_looks, noise_between_look_alikes)
   density
 }
 
-// Makes values of one class that differ only by rounding exactly equal.
-fn even_out(edit values: [F64], class_of: fn(Int) -> Int) {
-  rising = List.filled_by(values.size, at => at).sorted_by(at => (class_of(at), values[at]))
+// Gives their mean to values of one class that are within `noise` of each other. Adding them up in
+// rising order rounds alike for every listing.
+fn even_out(edit values: [F64], classes: [Int], noise: F64) {
+  rising = List.filled_by(values.size, at => at).sorted_by(at => (classes[at], values[at]))
   var start = 0
   for end in 1..=rising.size {
     if rising.get(end) is some(next) {
-      last = rising[end - 1]
-      if class_of(next) == class_of(last) and values[next] - values[last] <= noise_between_twins {
-        continue
-      }
+      lowest = rising[start]
+      if classes[next] == classes[lowest] and values[next] - values[lowest] <= noise { continue }
     }
 
     alike = rising[start..end]

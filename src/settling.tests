@@ -194,3 +194,16 @@ test "atoms that only look alike may differ by very little" {
   )
   expect_agrees_with_model(molecule, settled(molecule))
 }
+
+// No symmetry swaps the two hub bonds at each blade, but their orders are exactly equal.
+test "rounding errors don't bend the hub of a pinwheel" {
+  pinwheel = molecule_of(
+    "C ".repeat(48),
+    "5-11-17-23-29-35-41-47-5 5-45 17-9 29-21 41-33 2-42 6-14 18-26 30-38 "
+      + "1-6-7-3-2-4-12-8-10-1-7 3-9-12 13-18-19-15-14-16-24-20-22-13-19 15-21-24 "
+      + "25-30-31-27-26-28-36-32-34-25-31 27-33-36 37-42-43-39-38-40-48-44-46-37-43 39-45-48",
+    1,
+  )
+  hub = settled(pinwheel).density.orders[..8]
+  expect are_near(hub, List.filled(8, hub[0]), 1e-8)
+}

@@ -1,61 +1,101 @@
-// Tells a molecule's atoms apart by their surroundings, and not by how they were listed.
+// Finds which of a molecule's atoms and bonds are alike by symmetry, and puts its atoms in an order
+// that doesn't depend on how they were listed.
 import graph { Graph }
 import ./atoms { Atom }
 import ./molecule { Bond }
 
+// Twins are atoms, or bonds, that are alike by symmetry.
+pub data Symmetry {
+  // The atoms' indexes. However the molecule is listed, only twins can trade places in this order.
+  standard_order: List<Int>,
+
+  // For each atom, and each bond, the lowest index among it and its twins.
+  atom_twins: List<Int>,
+  bond_twins: List<Int>,
+
+  // For each atom, and each bond, a number that it shares with those that have the same distances
+  // and neighbors. Twins always do, but so may others.
+  atom_looks: List<Int>,
+  bond_looks: List<Int>,
+}
+
 // A rank for each atom, which is how many atoms come before it. Atoms may tie.
 type Ranking = List<Int>
 
-// A way to map the molecule onto itself: for each atom, the one whose place it takes.
+// A way to map the molecule onto itself: for each atom, or each bond, the one whose place it takes.
 type Mapping = List<Int>
 
-// A number for each atom, which doesn't depend on the order of the atoms or the bonds. Atoms that
-// are alike by symmetry have the same number. Very rarely, so do others that only look alike.
-pub fn classes(atoms: [Atom], bonds: [Bond]) -> List<Int> {
+pub fn of(atoms: [Atom], bonds: [Bond]) -> Symmetry {
   skeleton = skeleton_of(atoms.size, bonds)
   traits = List.filled_by(atoms.size, at => (-total_distance(skeleton, at), Int(atoms[at])))
-  refine(skeleton, ranks(traits))
+  looks = refine(skeleton, ranks(traits))
+  var mappings = List<Mapping>()
+  ranked = break_ties(skeleton, looks, edit mappings)
+  Symmetry {
+    standard_order: along_bonds(skeleton, ranked),
+    atom_twins: first_twins(atoms.size, mappings),
+    bond_twins: first_twins(bonds.size, mappings_of_bonds(bonds, mappings)),
+    atom_looks: looks,
+    bond_looks: ranks(bonds.map(bond => [looks[bond.from], looks[bond.to]].sorted())),
+  }
 }
 
-// A number for the classes of a bond's two atoms, whichever comes first.
-pub fn bond_class(atom_classes: [Int], bond: Bond) -> Int {
-  (a, b) = (atom_classes[bond.from], atom_classes[bond.to])
-  min(a, b) * atom_classes.size + max(a, b)
-}
-
-// The atoms' indexes, in an order that's the same however the molecule is listed, except that atoms
-// which are alike by symmetry may trade places. It follows the bonds, since a chain is quickest to
-// solve that way.
-pub fn standard_order(atoms: [Atom], bonds: [Bond]) -> List<Int> {
-  skeleton = skeleton_of(atoms.size, bonds)
-  ranked = break_ties(skeleton, classes(atoms, bonds))
+// An order that follows the bonds, since a chain is quickest to solve that way.
+fn along_bonds(skeleton: Graph, ranked: Ranking) -> List<Int> {
   start = ranked.find(0) else panic("a molecule has atoms")
 
   // allow(slow-guard): it loops over one start.
   skeleton.with_sorted_edges((a, b) => ranked[a] < ranked[b]).postorder([start]).map(at => Int(at))
 }
 
+fn first_twins(count: Size, mappings: [Mapping]) -> List<Int> {
+  var twins = graph.UnionFind.new()
+  for mapping in mappings {
+    for from, to in mapping { _ = twins.union(from, to) }
+  }
+
+  twins.labels(count).map(at => Int(at))
+}
+
+fn mappings_of_bonds(bonds: [Bond], mappings: [Mapping]) -> List<Mapping> {
+  var between = Map<(Int, Int), Int>()
+  for at, bond in bonds {
+    between[(bond.from, bond.to)] = at
+    between[(bond.to, bond.from)] = at
+  }
+
+  mappings.map(moved => bonds.map(bond => between[(moved[bond.from], moved[bond.to])]))
+}
+
 // Atoms that tie may only look alike, so this tries putting each of them first, and keeps the
-// ranking with the least shape.
-fn break_ties(skeleton: Graph, ranked: Ranking) -> Ranking {
+// ranking with the least shape. Every symmetry that keeps `ranked` as it is can be made by
+// combining those that it adds to `found`.
+fn break_ties(skeleton: Graph, ranked: Ranking, edit found: List<Mapping>) -> Ranking {
   tie = ties(ranked).first() else return ranked
-  choices = different_choices(skeleton, ranked, tie)
+  choices = different_choices(skeleton, ranked, tie, edit found)
   least = choices.map(choice => shape(skeleton, choice)).min()
   choices
       .filter(choice => shape(skeleton, choice) == least)
-      .map(choice => break_ties(skeleton, choice))
+      .map(choice => break_ties(skeleton, choice, edit found))
       .min_by(finished => shape(skeleton, finished))
     else panic("a tie has atoms")
 }
 
-// The rankings that put one atom of a tie first, leaving out those that a symmetry repeats.
-fn different_choices(skeleton: Graph, ranked: Ranking, tie: Int) -> List<Ranking> {
+// The rankings that put one atom of a tie first, leaving out those that a symmetry repeats. It adds
+// those symmetries to `found`.
+fn different_choices(
+  skeleton: Graph,
+  ranked: Ranking,
+  tie: Int,
+  edit found: List<Mapping>,
+) -> List<Ranking> {
   var choices = List<Ranking>(), alike = graph.UnionFind.new()
   for atom in atoms_ranked(ranked, tie) {
     if alike.find(atom) < atom { continue }
     choice = put_first(skeleton, ranked, atom)
     if mapping_from_any(skeleton, choices, choice) is some(mapping) {
       for from, to in mapping { _ = alike.union(from, to) }
+      found.push(mapping)
     } else {
       choices.push(choice)
     }

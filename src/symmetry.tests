@@ -1,9 +1,9 @@
 import ./molecule { Molecule }
 import ./samples { azulene, benzyl, chain, molecule_of, naphthalene, ring }
 
-// A letter for each atom, in the order that the classes first appear.
+// A letter for each atom, which twins share, in the order that they first appear.
 fn pattern(molecule: Molecule) -> Text {
-  found = classes(molecule.atoms, molecule.bonds)
+  found = molecule.symmetry.atom_twins
   distinct = Set.of(found).keys()
   found.map(class => "{Char(u8(97 + (distinct.find(class) else panic("it's there"))))}").join("")
 }
@@ -18,11 +18,12 @@ test pattern {
   molecule_of("N C N:", "1-2-3")              => "abc"
 }
 
-test "an atom's class doesn't depend on the listing" (seed: u64, shuffle: u64) {
+test "an atom's twins don't depend on the listing" (seed: u64, shuffle: u64) {
   molecule = samples.random_molecule(seed)
   (shuffled, places) = samples.renumbered(molecule, shuffle)
-  found = classes(shuffled.atoms, shuffled.bonds)
-  expect places.map(place => found[place]) == classes(molecule.atoms, molecule.bonds)
+  found = places.map(place => shuffled.symmetry.atom_twins[place])
+  expect found.map(twin => found.find(twin) else panic("it's there"))
+    == molecule.symmetry.atom_twins
 }
 
 fn are_bonded(molecule: Molecule, from: Int, to: Int) -> Bool {
@@ -61,17 +62,18 @@ fn all_symmetries(molecule: Molecule) -> List<Map<Int, Int>> {
 }
 
 fn expect_true_twins(molecule: Molecule) {
-  (symmetries, found) = (all_symmetries(molecule), classes(molecule.atoms, molecule.bonds))
+  symmetries = all_symmetries(molecule)
+  (atom_twins, bond_twins) = (molecule.symmetry.atom_twins, molecule.symmetry.bond_twins)
   for a in 0..molecule.atoms.size {
     for b in 0..a {
-      expect (found[a] == found[b]) == symmetries.any(moved => moved[a] == b)
+      expect (atom_twins[a] == atom_twins[b]) == symmetries.any(moved => moved[a] == b)
     }
   }
 
   for a, first in molecule.bonds {
-    for second in molecule.bonds[..a] {
+    for b, second in molecule.bonds[..a] {
       ends = [second.from, second.to]
-      expect (bond_class(found, first) == bond_class(found, second))
+      expect (bond_twins[a] == bond_twins[b])
         == symmetries.any(moved => ends.has(moved[first.from]) and ends.has(moved[first.to]))
     }
   }
@@ -86,7 +88,7 @@ test "atoms, or bonds, are twins just when a symmetry takes one to the other" (s
 
 // Each atom's kind and its neighbors, all in the standard order.
 fn in_standard_order(molecule: Molecule) -> List<(Atom, List<Bool>)> {
-  order = molecule.solving_order
+  order = molecule.symmetry.standard_order
   expect order.sorted() == List.filled_by(molecule.atoms.size, at => Int(at))
   order.map(from => (molecule.atoms[from], order.map(to => are_bonded(molecule, from, to))))
 }
@@ -115,12 +117,5 @@ test "so is every listing of one whose atoms may only look alike" (seed: u64) {
 }
 
 test "a chain is solved from end to end" {
-  expect molecule_of("C C O C C", "3-1-4-5-2").solving_order == [2, 0, 3, 4, 1]
-}
-
-test "two bonds have the same class just when their atoms do, whichever end is first" {
-  (a, b, c, d) = (each(0..3), each(0..3), each(0..3), each(0..3))
-  is_same =
-    bond_class([0, 1, 2], Bond { from: a, to: b }) == bond_class([0, 1, 2], Bond { from: c, to: d })
-  expect is_same == ((a, b) == (c, d) or (a, b) == (d, c))
+  expect molecule_of("C C O C C", "3-1-4-5-2").symmetry.standard_order == [2, 0, 3, 4, 1]
 }
