@@ -124,6 +124,13 @@ test "feedback shortens butadiene's end bonds, unless it's turned off" with scen
   })
 }
 
+test "a closed shell with a narrow gap shows it" with scenarios {
+  input = "atoms {"C C O: N C C C ".repeat(2)}\nbonds 4-3-7-2-8-6-13-1-5 11-10-14-9-1 8-12"
+  with_tool(() => {
+    expect run_command("", input: input).stdout.contains("Closed shell, with a gap of 0.0005|β|")
+  })
+}
+
 test "a ring may cost energy, or hardly matter" with scenarios {
   with_tool(() => {
     dianion = run_command("benzene --charge -2").stdout
