@@ -1,3 +1,5 @@
+import ./printed
+
 fn drawn(betas: [F64], electrons: Size) -> List<Text> {
   draw(filling.fill(betas.map(filling.depth_of), electrons)).lines()[1..].map(line => "{line}")
 }
@@ -43,6 +45,14 @@ test "levels just over a millionth apart are told apart, wherever they fall" {
   lines = draw(filling.fill([lower + 1001, lower], 2)).lines()
   expect lines[1].cut_text("β").0 != lines[2].cut_text("β").0
   expect lines[1].ends_with("lowest empty") and lines[2].ends_with("highest full")
+}
+
+test "a closed shell's gap is never shown as 0, however narrow it is and wherever it falls" {
+  gap = each(1001, 4999, 20_000, 499_000, 3_000_000, 2_000_000_000)
+  middle = each(0, 5000, 50_000, 500_000, -500_000, 231_500_000)
+  shown = printed.gap(draw(filling.fill([middle + gap - gap / 2, middle - gap / 2], 2)))
+  wanted = F64(gap) / 1e9
+  expect shown > 0.0 and (shown - wanted).abs() <= min(wanted, 0.0005)
 }
 
 test "a level with one pair and one single electron" {

@@ -39,6 +39,11 @@ pub fn total_energy(report: Str) -> F64 {
   betas(report.lines().first_where(line => line.contains("add up to")) else panic("no total"))
 }
 
+pub fn gap(report: Str) -> F64 {
+  (_, some(rest)) = report.cut_text("with a gap of ") else panic("no gap")
+  number(rest.cut_text("|β|").0)
+}
+
 pub data Bond { label: Text, order: F64, length: F64, bar: Int }
 
 pub fn bonds(report: Str) -> List<Bond> {
