@@ -21,7 +21,7 @@
 - Each of Unicode's line breaks ends a line, including a carriage return alone, a vertical tab, a form feed and a word processor's line separator.
 - A charge is refused if it would leave fewer than no electrons, or more than two for each atom.
 - A partly filled level's electrons are shared evenly among its orbitals when charges and bond orders are worked out. The diagram shows whole electrons.
-- Orbitals are one level if each is within a millionth of β of the next. The diagram adds decimal places when it needs them to tell two levels apart.
+- Orbitals are one level if each is within a millionth of β of the next. The diagram adds decimal places when it needs them to tell two levels apart, or to reach the first digit of a closed shell's gap.
 - Sites that tie to three places share a rank, and are listed in the order of their atoms. Every atom is listed.
 - A resonance energy within 0.05|β| of zero is called "not aromatic". Hückel's 4n + 2 rule is only mentioned for a ring with nothing attached and an even number of electrons.
 - A run that's still drifting when its rounds run out is unsettled too, even if it doesn't oscillate.

@@ -39,6 +39,15 @@ fn places_to_tell_apart(depths: [Depth]) -> Places {
   figures.max_places
 }
 
+// Enough to reach the gap's first digit, since two levels can round apart while it rounds to 0.
+fn places_to_show(gap: Depth, at_least: Places) -> Places {
+  for places in at_least..figures.max_places {
+    if filling.in_betas(gap) * 10.0.powi(places) >= 1.0 { return places }
+  }
+
+  figures.max_places
+}
+
 fn energy_text(alphas: Str, depth: Depth, places: Places) -> Text {
   betas = figures.rounded(filling.in_betas(depth), places)
   "{alphas} {if betas < 0.0 { "-" } else { "+" }} {betas.abs().to_fixed(places)}β"
@@ -63,6 +72,7 @@ fn shell_summary(filled: Filling, places: Places) -> Text {
   first_empty = filled.electrons.find(0) else return "Every orbital is full."
   if first_empty == 0 { return "Every orbital is empty." }
 
-  gap = filling.in_betas(filled.depths[first_empty - 1] - filled.depths[first_empty])
-  "Closed shell, with a gap of {figures.fixed(gap, places)}|β| to the lowest empty level."
+  gap = filled.depths[first_empty - 1] - filled.depths[first_empty]
+  shown = figures.fixed(filling.in_betas(gap), places_to_show(gap, places))
+  "Closed shell, with a gap of {shown}|β| to the lowest empty level."
 }
