@@ -116,6 +116,16 @@ test "so is every listing of one whose atoms may only look alike" (seed: u64) {
   }
 }
 
+test "the search backs up where unlike atoms still look alike after one is put first" {
+  molecule = molecule_of(
+    "C ".repeat(20),
+    "1-12-13-14-5-1-8-7-19-10-6-18-17-9-20-16-8 11-2-3-4-15-11-18 2-19 12-9 3-16 13-6 4-7 14-17 5-10 15-20",
+  )
+  shuffled = samples.renumbered(molecule, u64(each(0..12))).0
+  expect in_standard_order(shuffled) == in_standard_order(molecule)
+  expect_true_twins(shuffled)
+}
+
 test "a chain is solved from end to end" {
   expect molecule_of("C C O C C", "3-1-4-5-2").symmetry.standard_order == [2, 0, 3, 4, 1]
 }

@@ -15,3 +15,12 @@ grep -q 'C200-C201  *0\.[34]' chain
 { carbons 600; echo "bonds $(seq -s - 1 600)-1"; } | "$PROGRAM" > ring
 grep -q 'Open shell, with 2 unpaired electrons' ring
 test "$(grep -c '0\.637  1\.402 Å' ring)" -eq 600
+
+# Each of 100 rings in a row can flip over, and finding the symmetries mustn't try every combination.
+rings=$(for at in $(seq 0 6 594); do
+  echo "bonds $(seq -s - $((at + 1)) $((at + 6)))-$((at + 1))"
+  if [ "$at" -gt 0 ]; then echo "bonds $((at - 2))-$((at + 1))"; fi
+done)
+{ carbons 600; echo "$rings"; } | "$PROGRAM" --plain > rings
+grep -q '600 atoms, 699 bonds' rings
+test "$(grep -o '↑↓' rings | wc -l)" -eq 300
