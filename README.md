@@ -91,7 +91,7 @@ There's no limit on size, but time grows with the cube of the atoms and memory w
 - Of two orbitals of equal energy, one is never paired while the other is empty. Energies are equal if they're within a millionth of β, or are joined by a chain of such energies.
 - No electron is placed above a lower level that has room.
 
-These proofs stop at the electrons that are placed. Drawing them is only tested, and so is how many each kind of atom brings.
+These proofs start from energies that have been rounded to billionths of β, and stop at the electrons that are placed. That rounding, the drawing and how many electrons each kind of atom brings are only tested.
 
 **Proved** of the molecule:
 - It's accepted just when it has an atom, each bond joins two different atoms that exist, no bond is repeated in either direction, no atom has more bonds than its kind allows, it's in one piece, and its charge leaves from no electrons to two for each atom.
@@ -101,9 +101,9 @@ These start from what was read. Reading the text, each kind's limit and the reas
 
 **Proved** of settling:
 - An unsettled run never ranks the sites, and exits with 3 once its report is written.
-- A run is only called settled if its levels, charges and bond orders all come from one matrix, which was built on charges and bond orders that are each within 10⁻⁹ of those. The loop gets there by checking this in every round, and what's proved is that nothing gets past that check.
+- A run only counts as settled if its levels, charges and bond orders all come from one matrix, which was built on charges and bond orders that are each within 10⁻⁹ of those. The loop gets there by checking this in every round, and what's proved is that nothing gets past that check.
 
-Whether the matrix, its orbitals and the charges from them are worked out correctly is only tested. So is that ordinary molecules do settle, and that the oscillating ones in the tests don't.
+Whether the matrix, its orbitals and the charges from them are worked out correctly is only tested. So is the report's text, including that it says "Settled" only for a settled run, and shows that run's numbers. So is that ordinary molecules do settle, and that the oscillating ones in the tests don't.
 
 **Checked on every run:** that the solver's energies are finite and in order, and that it converged. If not, the program stops with no report.
 
@@ -111,4 +111,4 @@ Whether the matrix, its orbitals and the charges from them are worked out correc
 - The levels, charges, π electrons, bond orders, lengths and ranks, as they're printed, against a separate, slow version on random molecules and on every kind of atom. That version takes its parameters from the table above, which the program's own table has to match. Nothing checks that table against the papers.
 - The same numerics against textbook values, and the resonance energy against published ones.
 - The ranges in an unsettled report, against the slow version for up to 20 rounds, and in one whole report of 1,000.
-- That the order of the atoms and bonds doesn't change the answer, and that symmetric molecules stay symmetric. That includes molecules whose atoms look alike from nearby, but aren't symmetric.
+- That the order of the atoms and bonds doesn't change the answer, and that symmetric molecules stay symmetric. That includes molecules whose atoms look alike from nearby, but aren't symmetric. Which atoms and bonds are symmetric is checked against a slow search.
