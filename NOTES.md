@@ -1,14 +1,7 @@
 # Notes
 
 ## Open questions about the spec
-- **What makes a site "electron-rich"?** We rank by net π charge, most negative first, and not by the count of π electrons. By count, any atom that brings a lone pair would come first, even pyrrole's nitrogen, which gives electrons away. Boron brings no electron, so it's ranked as if its charge were 1 higher, or it would come first while nearly empty.
-- **Which parameters?** The spec names none. We use published ones, which README.md lists, and the user can't change them. They were written down without the papers at hand, so a chemist should check them. A bond between two atoms that aren't carbon takes the product of their k, which is our own estimate.
-- **What else does an unsettled run print?** Only the range that each atom's charge moved in. The levels and bonds of whichever round came last would look like an answer, so they're left out along with the ranking.
-- **May a symmetric molecule distort?** We say no: atoms and bonds that are alike by symmetry stay alike. So cyclobutadiene stays square with two unpaired electrons, as the spec's filling rule suggests, though the real one is a rectangle. Pentalene and very large rings don't get alternating bonds either.
-- **Should a molecule that can't lie flat be refused?** We solve it with no warning. Tetrahedrane gets levels, and cyclooctatetraene, which is really a tub, is called antiaromatic with eight equal bonds.
-- **Should triple bonds and two double bonds on one atom be modeled?** Each atom has one π orbital, so the second set of π electrons is left out with no warning. Benzonitrile's C-N bond comes out at 1.28 Å, where the real one is 1.16, and carbon dioxide listed as `O C O` is a radical.
-- **Should a run that's only slow be called unsettled?** We say yes once its rounds run out. A chain of 100 carbons with charge 2 needs 1,065. If only the bonds are drifting, every range in the report has no width, since it shows only charges.
-- **Should rounding be able to start an oscillation?** It can. A neutral hydrocarbon with no odd ring has no charges in exact arithmetic, but where two levels nearly tie, rounding errors can grow until it's reported as unsettled. That's rare: 1 in 12,000 random ones.
+None.
 
 ## Rules that must always hold
 1. The electrons placed total exactly what the atoms and the charge supply.
@@ -18,8 +11,17 @@
 5. Charges that keep oscillating are reported as unsettled, and no site is ranked.
 6. Listing the same molecule's atoms or bonds in another order doesn't change its chemistry, whether it settles, or the ranges of an unsettled run.
 7. A mistake in the molecule is refused with a reason, and never solved as some other molecule.
+8. A table of rings lists every ring within the size exactly once, and nothing that isn't a ring of the molecule.
+9. Every set of levels that's compared holds exactly the molecule's electrons, at most two in an orbital.
+10. Renumbering the atoms changes no resonance energy, ring's effect or verdict, only how the rings are written and ordered.
 
 ## Other rules
+- Sites are ranked by net π charge, most negative first, and not by their count of π electrons. Boron brings no electron, so it's ranked as if its charge were 1 higher.
+- The parameters are the ones that README.md lists, and the user can't change them. A bond between two atoms that aren't carbon takes the product of their k.
+- An unsettled report shows only the range that each atom's charge moved in, even if only the bonds are drifting. It has no levels, bonds, ring stability or table of rings.
+- A symmetric molecule never distorts: atoms and bonds that are alike by symmetry stay alike.
+- A molecule that can't lie flat is solved as if it did, with no warning in the report.
+- Each atom has one π orbital, so the second pair of π electrons in a triple bond, or in two double bonds on one atom, is left out with no warning in the report.
 - A molecule in separate pieces is refused, since the method would move electrons between them. It needn't contain carbon.
 - A `#` between two digits doesn't start a comment, so a triple bond written as `6#1` is refused.
 - Each of Unicode's line breaks ends a line, including a carriage return alone, a vertical tab, a form feed and a word processor's line separator.
@@ -27,6 +29,11 @@
 - A partly filled level's electrons are shared evenly among its orbitals when charges and bond orders are worked out. The diagram shows whole electrons.
 - Orbitals are one level if each is within a millionth of β of the next. The diagram adds decimal places when it needs them to tell two levels apart, or to reach the first digit of a closed shell's gap.
 - Sites that tie to three places share a rank, and are listed in the order of their atoms. Every atom is listed.
-- A resonance energy within 0.05|β| of zero is called "not aromatic". Hückel's 4n + 2 rule is only mentioned for a ring with nothing attached and an even number of electrons.
-- A run that's still drifting when its rounds run out is unsettled too, even if it doesn't oscillate.
+- The resonance energy is how much deeper the electrons lie in the plain levels than in the roots of the matching polynomial. A ring's effect is how much deeper they lie once the terms that go around that ring alone are put back. Both come from the plain method, and follow `--charge`.
+- The energy for each π electron is worked out before any rounding, and is left out if there are no π electrons.
+- With several rings and more than 60 atoms, "Ring stability" only says that it isn't worked out, and `--rings` adds nothing. A molecule with one ring or none has no limit.
+- `--rings N` takes a whole number of at least 3, and lists each closed path through 3 to N atoms that repeats none. If there are none, or more than 100, it says so in place of the table.
+- A ring is written from its lowest-numbered atom, toward the lower of that atom's two neighbors in it. Rows are ordered by size, and then by those numbers in turn.
+- A resonance energy or a ring's effect within 0.05|β| of zero, before rounding, is called "not aromatic". Hückel's 4n + 2 rule is only mentioned for a ring with nothing attached and an even number of electrons.
+- A run that's still drifting when its rounds run out is unsettled too, even if it doesn't oscillate. So is one that rounding errors alone keep oscillating, which is rare.
 - `--rounds` has no effect with `--plain`.
