@@ -81,6 +81,11 @@ List only the atoms that share π electrons, so no hydrogens, and list a double 
 
 It's a teaching model, good for trends. To compare total energies, use `--plain`, since with feedback the sum leaves out the cost of squeezing bonds and counts the charges' effect twice.
 
+The report doesn't warn of these, so keep them in mind:
+- **Flatness is taken on trust.** Cyclooctatetraene is really a tub, but it's solved as a flat ring and called antiaromatic.
+- **A triple bond's second pair of π electrons is left out,** since each atom has one π orbital. Benzonitrile's C-N bond comes out at 1.28 Å, where the real one is 1.16. The same goes for two double bonds on one atom.
+- **A symmetric molecule never distorts.** Cyclobutadiene stays a square with two unpaired electrons, though the real one is a rectangle.
+
 There's no limit on size, but time grows with the cube of the atoms and memory with the square. A chain of 200 atoms settles in under a second, and one of 1,400 in about a minute.
 
 ## What's proved, and what's tested
