@@ -20,6 +20,7 @@ Energy levels (β is negative, so lower is more stable)
 
 Ring stability (plain Hückel, against the same bonds with no ring effect)
   Resonance energy +0.246|β|: the ring makes it more stable (aromatic).
+  That is +0.041|β| for each π electron.
   Hückel's rule: 6 π electrons is 4n + 2.
 
 Bond strengths (0 is a single bond, and 1 a double bond)

@@ -27,6 +27,7 @@ test "benzene, from a file or from standard input" with scenarios {
 
     Ring stability (plain Hückel, against the same bonds with no ring effect)
       Resonance energy +0.273|β|: the ring makes it more stable (aromatic).
+      That is +0.045|β| for each π electron.
       Hückel's rule: 6 π electrons is 4n + 2.
 
     Bond strengths (0 is a single bond, and 1 a double bond)
@@ -135,11 +136,15 @@ test "a ring may cost energy, or hardly matter" with scenarios {
   with_tool(() => {
     dianion = run_command("benzene --charge -2").stdout
     expect dianion.contains(
-      "less stable (antiaromatic).\n  Hückel's rule: 8 π electrons is 4n, not"
+      "less stable (antiaromatic).\n  That is -0.087|β| for each π electron.\n"
+        + "  Hückel's rule: 8 π electrons is 4n, not"
     )
 
     fulvene = run_command("", input: "atoms C C C C C C\nbonds 1-2-3-4-5-1-6").stdout
-    expect fulvene.contains("+0.020|β|: the ring makes little difference (not aromatic).\n\n")
+    expect fulvene.contains(
+      "+0.020|β|: the ring makes little difference (not aromatic).\n"
+        + "  That is +0.003|β| for each π electron.\n\n"
+    )
   })
 }
 

@@ -68,6 +68,11 @@ fn ring_stability(molecule: Molecule) -> Text {
 
   var text = "Ring stability (plain Hückel, against the same bonds with no ring effect)\n"
   text.add("  Resonance energy {figures.signed(energy)}|β|: the ring {verdict}.\n")
+  if molecule.electrons > 0 {
+    share = energy / F64(molecule.electrons)
+    text.add("  That is {figures.signed(share)}|β| for each π electron.\n")
+  }
+
   if rings.is_bare_ring(molecule) and molecule.electrons % 2 == 0 {
     form = if molecule.electrons % 4 == 2 { "4n + 2" } else { "4n, not 4n + 2" }
     text.add("  Hückel's rule: {molecule.electrons} π electrons is {form}.\n")

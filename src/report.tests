@@ -125,3 +125,10 @@ test "Hückel's rule is only mentioned for an even number of electrons" {
   charge = each(-2..=2)
   expect ring_stability(samples.ring(6, charge)).contains("Hückel's rule") == (charge % 2 == 0)
 }
+
+test "the energy is shared out before it's rounded, unless there are no electrons" {
+  // 0.273 / 6 would round to 0.046.
+  expect ring_stability(samples.ring(6)).contains("That is +0.045|β| for each π electron.\n")
+  expect ring_stability(samples.ring(3, 2)).contains("That is +0.268|β| for each π electron.\n")
+  expect ring_stability(samples.ring(3, 3)).contains("(not aromatic).\n  Hückel's rule: 0 π")
+}
