@@ -159,3 +159,14 @@ fn check_connected(atom_count: Size, bonds: [Bond]) {
 }
 
 pub fn Molecule.label(self, at: Size) -> Text { @atoms[at].label(at) }
+
+// For each atom, the atoms that it's bonded to.
+pub fn Molecule.neighbors(self) -> List<List<Size>> {
+  var neighbors = List.filled(@atoms.size, List<Size>())
+  for bond in @bonds {
+    neighbors[bond.from].push(bond.to)
+    neighbors[bond.to].push(bond.from)
+  }
+
+  neighbors
+}
