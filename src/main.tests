@@ -148,6 +148,38 @@ test "a ring may cost energy, or hardly matter" with scenarios {
   })
 }
 
+const stability = "Ring stability (plain Hückel, against the same bonds with no ring effect)\n"
+
+// All that's printed between the level diagram and the bonds.
+fn about_rings(options: Str, input: Str) -> Text {
+  ran = run_command(options, input: input)
+  expect ran.exit_code == 0 and ran.stderr.is_empty()
+  parts = ran.stdout.split_text("\n\n").list()
+  expect parts[1].starts_with("Energy levels") and parts[parts.size - 2].starts_with("Bond")
+  parts[2..parts.size - 2].join("\n\n")
+}
+
+test "several rings have a total too" with scenarios {
+  with_tool(() => {
+    expect about_rings("", "atoms {"C ".repeat(10)}\nbonds 1-2-3-4-5-6-7-8-9-10-1 5-10")
+      == stability + """
+          Resonance energy +0.389|β|: the rings make it more stable (aromatic).
+          That is +0.039|β| for each π electron.
+        """
+  })
+}
+
+fn two_rings_and_61_atoms() -> Text {
+  "atoms {"C ".repeat(61)}\nbonds 6-{List.filled_by(61, at => "{at + 1}").join("-")}-56"
+}
+
+test "several rings and 61 atoms are too many" with scenarios {
+  with_tool(() => {
+    expect about_rings("--plain", two_rings_and_61_atoms())
+      == stability + "  Not worked out for several rings and more than 60 atoms."
+  })
+}
+
 test "the charge comes from the option, or else from the file" with scenarios {
   with_tool(() => {
     cation = "{benzene}charge 1"

@@ -44,6 +44,12 @@ pub fn gap(report: Str) -> F64 {
   number(rest.cut_text("|β|").0)
 }
 
+// The number between `words` and "|β|".
+pub fn figure_after(report: Str, words: Str) -> F64? {
+  rest = try report.cut_text(words).1
+  number(rest.cut_text("|β|").0)
+}
+
 pub data Bond { label: Text, order: F64, length: F64, bar: Int }
 
 pub fn bonds(report: Str) -> List<Bond> {

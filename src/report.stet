@@ -56,18 +56,28 @@ fn indented_table(rows: [List<Text>], alignments: [unicode.Align]) -> Text {
   unicode.format_table(rows, alignments).lines().map(line => "  {line.trim_end()}\n").join("")
 }
 
+table Verdict  | term: Str      | outcome: Str {
+  aromatic     | "aromatic"     | "it more stable"
+  antiaromatic | "antiaromatic" | "it less stable"
+  not_aromatic | "not aromatic" | "little difference"
+}
+
+fn verdict_on(energy: F64) -> Verdict {
+  if energy.abs() < slight_resonance { return :not_aromatic }
+  if energy > 0.0 { :aromatic } else { :antiaromatic }
+}
+
 fn ring_stability(molecule: Molecule) -> Text {
-  energy = rings.resonance_energy(molecule) else return ""
-  verdict = if energy.abs() < slight_resonance {
-    "makes little difference (not aromatic)"
-  } else if energy > 0.0 {
-    "makes it more stable (aromatic)"
-  } else {
-    "makes it less stable (antiaromatic)"
+  var text = "Ring stability (plain Hückel, against the same bonds with no ring effect)\n"
+  if rings.is_too_large(molecule) {
+    return text + "  Not worked out for several rings and more than {rings.max_atoms} atoms.\n"
   }
 
-  var text = "Ring stability (plain Hückel, against the same bonds with no ring effect)\n"
-  text.add("  Resonance energy {figures.signed(energy)}|β|: the ring {verdict}.\n")
+  energy = rings.resonance_energy(molecule) else return ""
+  subject = if rings.has_several(molecule) { "the rings make" } else { "the ring makes" }
+  verdict = verdict_on(energy)
+  text.add("  Resonance energy {figures.signed(energy)}|β|: ")
+  text.add("{subject} {verdict.outcome} ({verdict.term}).\n")
   if molecule.electrons > 0 {
     share = energy / F64(molecule.electrons)
     text.add("  That is {figures.signed(share)}|β| for each π electron.\n")

@@ -1,6 +1,7 @@
 // Checks each number of a report, as it's printed, against the model.
 import ./model { Round }
 import ./printed
+import ./ring_model
 import ./samples { are_near, molecule_of }
 
 // Half of the last place that's printed, and a little for the solver.
@@ -62,8 +63,35 @@ fn expect_sites(report: Str, molecule: Molecule, wanted: Round) {
   expect report.contains("Most electron-rich sites: {verdict}\n")
 }
 
+fn wanted_verdict(energy: F64) -> Text {
+  if energy >= 0.05 {
+    "aromatic"
+  } else if energy <= -0.05 {
+    "antiaromatic"
+  } else {
+    "not aromatic"
+  }
+}
+
+fn expect_resonance(report: Str, molecule: Molecule) {
+  wanted = ring_model.resonance_energy(molecule) else {
+    expect not report.contains("Ring stability")
+    return
+  }
+
+  total = printed.figure_after(report, "Resonance energy ") else panic("no total")
+  expect total.is_near(wanted, rounding) and report.contains("({wanted_verdict(wanted)}).\n")
+
+  share = printed.figure_after(report, "That is ")
+  expect (share is none) == (molecule.electrons == 0)
+  if share is some(shown) {
+    expect shown.is_near(wanted / F64(molecule.electrons), rounding)
+  }
+}
+
 fn expect_shows(report: Str, molecule: Molecule, wanted: Round) {
   expect_levels(report, molecule, wanted)
+  expect_resonance(report, molecule)
   expect_bonds(report, molecule, wanted)
   expect_sites(report, molecule, wanted)
 }
@@ -131,4 +159,13 @@ test "the energy is shared out before it's rounded, unless there are no electron
   expect ring_stability(samples.ring(6)).contains("That is +0.045|β| for each π electron.\n")
   expect ring_stability(samples.ring(3, 2)).contains("That is +0.268|β| for each π electron.\n")
   expect ring_stability(samples.ring(3, 3)).contains("(not aromatic).\n  Hückel's rule: 0 π")
+}
+
+test "several rings are worked out up to 60 atoms, and one ring beyond that" {
+  size = each(60, 61)
+  path = List.filled_by(size, at => "{at + 1}").join("-")
+  several = ring_stability(molecule_of("C ".repeat(size), "{path} 1-6 {size - 5}-{size}"))
+  expect several.contains("the rings make it more stable") == (size == 60)
+  expect ring_stability(molecule_of("C ".repeat(size), "{path} 1-6"))
+    .contains("the ring makes it more stable")
 }

@@ -96,3 +96,15 @@ fn levels_from(molecule: Molecule, kept: [Term]) -> List<F64> {
 pub fn reference_levels(molecule: Molecule) -> List<F64> {
   levels_from(molecule, terms(molecule).filter(term => term.rings.is_empty()))
 }
+
+// Each electron goes in the deepest orbital that has room.
+fn energy_in(levels: [F64], molecule: Molecule) -> F64 {
+  electrons = model.parameters_of(molecule).sum(kind => kind.electrons) - molecule.charge
+  List.filled_by(electrons, electron => levels[electron / 2]).sum()
+}
+
+pub fn resonance_energy(molecule: Molecule) -> F64? {
+  if terms(molecule).all(term => term.rings.is_empty()) { return none }
+  energy_in(model.plain(molecule).levels, molecule)
+    - energy_in(reference_levels(molecule), molecule)
+}

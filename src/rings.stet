@@ -1,20 +1,41 @@
-// Measures how much a molecule gains or loses by having a ring.
+// Measures how much a molecule gains or loses by having rings.
 import graph
 import ./eigen
-import ./filling
+import ./filling { Filling }
 import ./huckel
+import ./matching { Weights }
 import ./molecule { Bond, Molecule }
 
-// The topological resonance energy, in |β|: how much deeper the electrons lie in the plain method
-// than they would with the same atoms and bonds if nothing could travel all the way around the
-// ring. It's none unless there's just one ring.
-pub fn resonance_energy(molecule: Molecule) -> F64? {
-  // The molecule is connected, so one bond fewer would be a tree, and one more a second ring.
-  if molecule.bonds.size != molecule.atoms.size { return none }
+// With several rings, the time can grow exponentially with the atoms.
+pub const max_atoms = 60
 
-  with_ring = huckel.solve_plain(molecule).filling
-  without_ring = filling.fill(depths_without_ring(molecule), molecule.electrons)
-  filling.in_betas(with_ring.total_depth() - without_ring.total_depth())
+// The molecule is connected, so it's a tree until it has as many bonds as atoms.
+fn has_any(molecule: Molecule) -> Bool { molecule.bonds.size >= molecule.atoms.size }
+pub fn has_several(molecule: Molecule) -> Bool { molecule.bonds.size > molecule.atoms.size }
+
+pub fn is_too_large(molecule: Molecule) -> Bool {
+  has_several(molecule) and molecule.atoms.size > max_atoms
+}
+
+// The topological resonance energy, in |β|: how much deeper the electrons lie in the plain method
+// than they would with the same atoms and bonds if nothing could travel all the way around a ring.
+// It's none if there's no ring.
+pub fn resonance_energy(molecule: Molecule) -> F64? {
+  require not is_too_large(molecule)
+
+  if not has_any(molecule) { return none }
+
+  depths = if has_several(molecule) {
+    matching.depths(Weights(molecule).without_rings())
+  } else {
+    depths_without_ring(molecule)
+  }
+
+  gain(huckel.solve_plain(molecule).filling, filling.fill(depths, molecule.electrons))
+}
+
+fn gain(levels: Filling, reference: Filling) -> F64 {
+  filling.in_betas(levels.total_depth() - reference.total_depth())
 }
 
 // Whether the molecule is one ring with nothing attached, which is what Hückel's rule is about.
@@ -37,6 +58,7 @@ fn closing_bond(molecule: Molecule) -> Bond {
   panic("the molecule has a ring")
 }
 
+// The matching polynomial's roots for a molecule with just one ring, of any size.
 // Multiplying one bond of the ring by i makes the two ways around cancel, and changes nothing else.
 // The complex matrix A + iB has the levels of the real one [A, -B; B, A], which has each twice.
 fn depths_without_ring(molecule: Molecule) -> List<filling.Depth> {

@@ -15,9 +15,26 @@ test "the published resonance energies" {
   expect energy(molecule_of("C C C C C C C C", "1-2-3-4-5-6-1-7-8")) == "+0.249"
 }
 
-test "only a molecule with one ring has one" {
+test "the published resonance energies of several rings" {
+  expect energy(naphthalene()) == "+0.389"
+  expect energy(samples.azulene()) == "+0.151"
+  expect energy(molecule_of("C ".repeat(8), "1-2-3-4-5-6-7-8-1 1-5")) == "-0.215"
+  expect energy(molecule_of("C ".repeat(12), "1-2-3-4-5-6-1-7-8-9-10-11-12-7")) == "+0.502"
+  expect energy(samples.buckminsterfullerene()) == "+1.643"
+}
+
+test "for one ring, the matching polynomial gives the same levels" (seed: u64) {
+  molecule = samples.random_molecule(seed)
+  if molecule.bonds.size != molecule.atoms.size { return }
+  expect samples.are_near(
+    matching.depths(Weights(molecule).without_rings()).map(filling.in_betas),
+    depths_without_ring(molecule).map(filling.in_betas),
+    1.5e-9,
+  )
+}
+
+test "only a molecule with a ring has one" {
   expect energy(chain(6)) is none
-  expect energy(naphthalene()) is none
   expect is_bare_ring(ring(5)) and not is_bare_ring(fulvene()) and not is_bare_ring(chain(3))
   expect not is_bare_ring(naphthalene())
 }
