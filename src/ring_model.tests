@@ -108,3 +108,8 @@ pub fn resonance_energy(molecule: Molecule) -> F64? {
   energy_in(model.plain(molecule).levels, molecule)
     - energy_in(reference_levels(molecule), molecule)
 }
+
+pub fn rings(molecule: Molecule, max_size: Int) -> List<List<Size>> {
+  all = Set.of(terms(molecule).flat_map(term => term.rings)).keys().sorted()
+  all.filter(ring => ring.size <= max_size).sorted_by(ring => ring.size)
+}
