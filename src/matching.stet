@@ -5,6 +5,7 @@ import ./filling { Depth }
 import ./huckel
 import ./molecule { Molecule }
 import ./polynomial { Polynomial }
+import ./ring_search { Ring }
 
 // Each h and k has two decimal places, so in these units every entry of the matrix is whole.
 const units_per_beta = 10_000
@@ -32,6 +33,19 @@ fn in_units(betas: F64) -> Int {
 pub fn depths(of: Polynomial) -> List<Depth> { of.roots(filling.depth_of(1.0) / units_per_beta) }
 
 pub fn Weights.without_rings(self) -> Polynomial { @matching_polynomial(@atoms()) }
+
+// Puts back the terms that go around `ring` and no other. They go around it in either direction,
+// and match up the other atoms in every way.
+pub fn Weights.with_ring(self, without_rings: Polynomial, ring: Ring) -> Polynomial {
+  var around = @matching_polynomial(@atoms().filter(atom => not ring.has(atom)))
+  for at, atom in ring {
+    around = around.times(@matrix[atom][ring[(at + 1) % ring.size]])
+  }
+
+  var sum = copy without_rings
+  sum.add(around, -2)
+  sum
+}
 
 fn Weights.atoms(self) -> List<Size> { List.filled_by(@matrix.size, at => at) }
 

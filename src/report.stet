@@ -73,7 +73,7 @@ fn ring_stability(molecule: Molecule) -> Text {
     return text + "  Not worked out for several rings and more than {rings.max_atoms} atoms.\n"
   }
 
-  energy = rings.resonance_energy(molecule) else return ""
+  energy = rings.resonance(molecule, [])?.total else return ""
   subject = if rings.has_several(molecule) { "the rings make" } else { "the ring makes" }
   verdict = verdict_on(energy)
   text.add("  Resonance energy {figures.signed(energy)}|β|: ")

@@ -109,6 +109,11 @@ pub fn resonance_energy(molecule: Molecule) -> F64? {
     - energy_in(reference_levels(molecule), molecule)
 }
 
+pub fn effect(molecule: Molecule, ring: [Size]) -> F64 {
+  kept = terms(molecule).filter(term => term.rings.all(other => other == ring))
+  energy_in(levels_from(molecule, kept), molecule) - energy_in(reference_levels(molecule), molecule)
+}
+
 pub fn rings(molecule: Molecule, max_size: Int) -> List<List<Size>> {
   all = Set.of(terms(molecule).flat_map(term => term.rings)).keys().sorted()
   all.filter(ring => ring.size <= max_size).sorted_by(ring => ring.size)

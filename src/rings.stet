@@ -5,6 +5,7 @@ import ./filling { Filling }
 import ./huckel
 import ./matching { Weights }
 import ./molecule { Bond, Molecule }
+import ./ring_search { Ring }
 
 // With several rings, the time can grow exponentially with the atoms.
 pub const max_atoms = 60
@@ -17,21 +18,34 @@ pub fn is_too_large(molecule: Molecule) -> Bool {
   has_several(molecule) and molecule.atoms.size > max_atoms
 }
 
-// The topological resonance energy, in |β|: how much deeper the electrons lie in the plain method
-// than they would with the same atoms and bonds if nothing could travel all the way around a ring.
+// Both are in |β|, and say how much deeper the electrons lie than they would with the same atoms
+// and bonds if nothing could travel all the way around a ring.
+pub data Resonance {
+  total: F64,          // In the plain method. This is the topological resonance energy.
+  effects: List<F64>,  // For each ring that was asked about, if they could go around just that one.
+}
+
 // It's none if there's no ring.
-pub fn resonance_energy(molecule: Molecule) -> F64? {
+pub fn resonance(molecule: Molecule, listed: [Ring]) -> Resonance? {
   require not is_too_large(molecule)
 
   if not has_any(molecule) { return none }
 
-  depths = if has_several(molecule) {
-    matching.depths(Weights(molecule).without_rings())
-  } else {
-    depths_without_ring(molecule)
+  plain = huckel.solve_plain(molecule).filling
+  if not has_several(molecule) {
+    total = gain(plain, filling.fill(depths_without_ring(molecule), molecule.electrons))
+    return Resonance { total, effects: List.filled(listed.size, total) }
   }
 
-  gain(huckel.solve_plain(molecule).filling, filling.fill(depths, molecule.electrons))
+  weights = Weights(molecule)
+  without_rings = weights.without_rings()
+  reference = filling.fill(matching.depths(without_rings), molecule.electrons)
+  effects = listed.map(ring => {
+    depths = matching.depths(weights.with_ring(without_rings, ring))
+    gain(filling.fill(depths, molecule.electrons), reference)
+  })
+
+  Resonance { total: gain(plain, reference), effects }
 }
 
 fn gain(levels: Filling, reference: Filling) -> F64 {

@@ -1,5 +1,9 @@
 import ./figures
+import ./ring_model
+import ./ring_search
 import ./samples { chain, fulvene, molecule_of, naphthalene, ring }
+
+fn resonance_energy(molecule: Molecule) -> F64? { resonance(molecule, [])?.total }
 
 fn energy(molecule: Molecule) -> Text? { resonance_energy(molecule).map(figures.signed) }
 
@@ -50,4 +54,30 @@ test "it doesn't matter which bond closes the ring" {
   listed = each("1-2-3-4-5-1 2-6", "6-2-3-4-5-1-2", "4-3-2-1-5-4 6-2")
   expect energy(molecule_of("N: C C C C Cl", listed))
     == energy(molecule_of("Cl C N: C C C", "2-3-4-5-6-2-1"))
+}
+
+fn all_rings(molecule: Molecule) -> List<Ring> { ring_search.find(molecule, 60, 1000) }
+
+test "each ring's effect agrees with the model" (seed: u64) {
+  molecule = samples.random_molecule(seed)
+  listed = all_rings(molecule)
+  found = resonance(molecule, listed) else {
+    expect listed.is_empty()
+    return
+  }
+
+  expect samples.are_near(
+    found.effects,
+    listed.map(ring => ring_model.effect(molecule, ring)),
+    1e-6,
+  )
+}
+
+test "renumbering changes no energy, even in its last digit" (seed: u64) {
+  molecule = each(samples.random_molecule(seed), samples.random_look_alikes(seed))
+  (shuffled, places) = samples.renumbered(molecule, seed)
+  (listed, relisted) = (ring_search.find(molecule, 8, 1000), ring_search.find(shuffled, 8, 1000))
+  moved = listed.map(ring => ring.map(at => Size(places[at])))
+  expect moved.map(ring => ring.sorted()).sorted() == relisted.map(ring => ring.sorted()).sorted()
+  expect resonance(shuffled, moved) == resonance(molecule, listed)
 }
