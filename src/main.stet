@@ -8,6 +8,7 @@ import ./huckel
 import ./listing
 import ./molecule { Molecule }
 import ./report
+import ./ring_search
 import ./settling
 import ./sites
 
@@ -17,6 +18,7 @@ data Options {
   file: cli.File?,
   charge: Int?,  // use this charge in place of the file's
   plain: Bool,  // solve the textbook matrix once, with no feedback
+  rings: ring_search.RingSize?,  // show what each ring of at most N atoms does alone
   rounds: settling.Rounds = settling.default_rounds,  // give up after this many rounds
 }
 
@@ -55,7 +57,7 @@ fn run(options: Options) -> u8 {
   claim before huckel.solve(solved, _) { last Molecule.new returned checked and solved == checked }
 
   // What's reported is what settling found.
-  claim before report.repeated(_, reported, outcome) {
+  claim before report.repeated(_, reported, outcome, _) {
     last settling.settle(solved, _) returned found
       and reported == solved
       and identical(outcome, found)
@@ -88,12 +90,12 @@ fn run(options: Options) -> u8 {
   }
 
   if options.plain {
-    print(report.plain(name, molecule, huckel.solve_plain(molecule)))
+    print(report.plain(name, molecule, huckel.solve_plain(molecule), options.rings))
     return 0
   }
 
   outcome = settling.settle(molecule, options.rounds)
-  print(report.repeated(name, molecule, outcome))
+  print(report.repeated(name, molecule, outcome, options.rings))
   if outcome is :settled(_, _) { 0 } else { unsettled }
 }
 

@@ -1,6 +1,7 @@
 // These tests run the real main on a simulated machine.
 import server/scenarios { CommandResult, run_command, start_command, write_file }
 import ./model
+import ./printed
 
 const benzene = "name Benzene\natoms C C C C C C\nbonds 1-2-3-4-5-6-1\n"
 
@@ -150,6 +151,8 @@ test "a ring may cost energy, or hardly matter" with scenarios {
 
 const stability = "Ring stability (plain Hückel, against the same bonds with no ring effect)\n"
 
+fn path(size: Size) -> Text { List.filled_by(size, at => "{at + 1}").join("-") }
+
 // All that's printed between the level diagram and the bonds.
 fn about_rings(options: Str, input: Str) -> Text {
   ran = run_command(options, input: input)
@@ -169,14 +172,130 @@ test "several rings have a total too" with scenarios {
   })
 }
 
-fn two_rings_and_61_atoms() -> Text {
-  "atoms {"C ".repeat(61)}\nbonds 6-{List.filled_by(61, at => "{at + 1}").join("-")}-56"
+test "azulene owes most to its rim" with scenarios {
+  with_tool(() => {
+    expect about_rings(
+      "--plain --rings 10",
+      "atoms C C C C C C C C C C\nbonds 1-2-3-4-5-6-7-8-9-10-1 4-10",
+    ) == stability + """
+        Resonance energy +0.151|β|: the rings make it more stable (aromatic).
+        That is +0.015|β| for each π electron.
+
+      Each ring alone (in |β|; rings affect each other, so these needn't add up)
+        size  effect  verdict       atoms
+           5  +0.022  not aromatic  C1-C2-C3-C4-C10
+           7  +0.008  not aromatic  C4-C5-C6-C7-C8-C9-C10
+          10  +0.148  aromatic      C1-C2-C3-C4-C5-C6-C7-C8-C9-C10
+      """
+  })
+}
+
+test "one ring may help while another hurts" with scenarios {
+  with_tool(() => {
+    expect about_rings("--plain --rings 7", "atoms C C C C C C C C\nbonds 5-2-7-1-8-4-5 5-6-3-2")
+      == stability + """
+          Resonance energy -0.393|β|: the rings make it less stable (antiaromatic).
+          That is -0.049|β| for each π electron.
+
+        Each ring alone (in |β|; rings affect each other, so these needn't add up)
+          size  effect  verdict       atoms
+             4  -0.444  antiaromatic  C2-C3-C6-C5
+             6  +0.186  aromatic      C1-C7-C2-C5-C4-C8
+        """
+  })
+}
+
+test "with feedback, the rings still come from the plain method, and follow --charge"
+    with scenarios {
+  with_tool(() => {
+    expect about_rings(
+      "--charge -1 --rings 9",
+      "atoms C C C C N C C C C\nbonds 5-1-2-3-4-6-7-8-9-5 3-9",
+    ) == stability + """
+        Resonance energy +0.389|β|: the rings make it more stable (aromatic).
+        That is +0.039|β| for each π electron.
+
+      Each ring alone (in |β|; rings affect each other, so these needn't add up)
+        size  effect  verdict   atoms
+           5  +0.173  aromatic  C1-C2-C3-C9-N5
+           6  +0.174  aromatic  C3-C4-C6-C7-C8-C9
+           9  +0.137  aromatic  C1-C2-C3-C4-C6-C7-C8-C9-N5
+      """
+  })
+}
+
+test "a ring that's too large isn't listed" with scenarios {
+  with_tool(() => {
+    expect about_rings("--plain --rings 5", "atoms C C C C C C\nbonds 1-2-3-4-5-6-1")
+      == stability + """
+          Resonance energy +0.273|β|: the ring makes it more stable (aromatic).
+          That is +0.045|β| for each π electron.
+          Hückel's rule: 6 π electrons is 4n + 2.
+
+        Each ring alone (in |β|; rings affect each other, so these needn't add up)
+          No ring has 5 atoms or fewer.
+        """
+  })
+}
+
+const each_ring = "Each ring alone (in |β|; rings affect each other, so these needn't add up)\n"
+
+test "a chain has no ring to list, however long it is" with scenarios {
+  with_tool(() => {
+    expect about_rings("--plain --rings 1000", "atoms {"C ".repeat(61)}\nbonds {path(61)}")
+      == each_ring + "  No ring has 1000 atoms or fewer."
+  })
+}
+
+test "a molecule's only ring has its whole resonance energy, at any size" with scenarios {
+  with_tool(() => {
+    shown =
+      about_rings("--plain --rings 3", "atoms {"C ".repeat(61)}\nbonds 3-{path(61)}\ncharge 59")
+    total = printed.figure_after(shown, "Resonance energy ") else panic("no total")
+    expect printed.rings(shown).map(row => (row.effect, row.atoms)) == [(total, "C1-C2-C3")]
+    expect total > 0.05
+  })
+}
+
+test "a table has at most 100 rows" with scenarios {
+  // A ladder of 15 rungs has 14 rings of 4 atoms, 13 of 6, and so on, which makes 99 up to 24
+  // atoms.
+  ladder = "atoms {"C ".repeat(30)}\nbonds {path(30)} "
+    + List.filled_by(14, at => "{at + 1}-{30 - at}").join(" ")
+  one_more = "{ladder}\natoms C C C\nbonds 1-31-32-33-31"
+  two_more = "{one_more}\natoms C C C\nbonds 30-34-35-36-34"
+  with_tool(() => {
+    expect printed.rings(about_rings("--plain --rings 24", one_more)).size == 100
+    refused = about_rings("--plain --rings 24", two_more)
+    expect refused.starts_with(stability + "  Resonance energy ")
+    expect refused.ends_with("\n\n{each_ring}  More than 100 rings: try a smaller --rings.")
+  })
+}
+
+test "an unsettled report says nothing about rings" with scenarios {
+  with_tool(() => {
+    azulene = "atoms {"C ".repeat(10)}\nbonds {path(10)}-1 4-10"
+    ran = run_command("--rounds 2 --rings 10", input: azulene)
+    expect ran.exit_code == 3 and ran == run_command("--rounds 2", input: azulene)
+    expect not ran.stdout.contains("Ring") and not ran.stdout.contains("ring")
+  })
+}
+
+test "--rings takes a whole number from 3" with scenarios {
+  with_tool(() => {
+    for wrong in ["2", "0", "-3", "3.5", "six", ""] {
+      ran = run_command("benzene --rings {wrong}")
+      expect ran.exit_code == 2 and ran.stdout.is_empty() and ran.stderr.contains("rings")
+    }
+  })
 }
 
 test "several rings and 61 atoms are too many" with scenarios {
   with_tool(() => {
-    expect about_rings("--plain", two_rings_and_61_atoms())
-      == stability + "  Not worked out for several rings and more than 60 atoms."
+    for options in ["--plain", "--plain --rings 6"] {
+      expect about_rings(options, "atoms {"C ".repeat(61)}\nbonds 6-{path(61)}-56")
+        == stability + "  Not worked out for several rings and more than 60 atoms."
+    }
   })
 }
 

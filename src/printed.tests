@@ -50,6 +50,17 @@ pub fn figure_after(report: Str, words: Str) -> F64? {
   number(rest.cut_text("|β|").0)
 }
 
+pub data Ring { size: Int, effect: F64, verdict: Text, atoms: Text }
+
+pub fn rings(report: Str) -> List<Ring> {
+  cells(report, "Each ring alone").map(row => Ring {
+    size: row[0].to_int() else panic("{row[0]} isn't a size"),
+    effect: number(row[1]),
+    verdict: row[2..row.size - 1].join(" "),
+    atoms: row[row.size - 1],
+  })
+}
+
 pub data Bond { label: Text, order: F64, length: F64, bar: Int }
 
 pub fn bonds(report: Str) -> List<Bond> {

@@ -5,39 +5,54 @@ import ./diagram
 import ./figures
 import ./huckel { Solution }
 import ./molecule { Bond, Molecule }
+import ./ring_search { Ring, RingSize }
 import ./rings
 import ./settling { Outcome, Rounds, Swing }
 import ./sites
 
 const full_bar = 20            // The length of the bar for a π bond order of 1.
 const slight_resonance = 0.05  // In |β|. Fulvene, which isn't aromatic, has 0.02.
+const max_ring_rows = 100
 
-// The report for the textbook method, which solves the matrix once.
-pub fn plain(name: Str, molecule: Molecule, solution: Solution) -> Text {
+// The report for the textbook method, which solves the matrix once. With `rings_up_to`, either
+// report lists the rings of at most that many atoms.
+pub fn plain(
+  name: Str,
+  molecule: Molecule,
+  solution: Solution,
+  rings_up_to: RingSize? = none,
+) -> Text {
   heading(name, molecule)
     + "Plain Hückel: charges and bond lengths aren't fed back.\n\n"
-    + results(molecule, solution)
+    + results(molecule, solution, rings_up_to)
 }
 
-pub fn repeated(name: Str, molecule: Molecule, outcome: Outcome) -> Text {
+pub fn repeated(
+  name: Str,
+  molecule: Molecule,
+  outcome: Outcome,
+  rings_up_to: RingSize? = none,
+) -> Text {
   claim if outcome is :unsettled(_, _) { sites.rank never called }
   claim if outcome is :unsettled(_, _) { unsettled_charges returned _ }
 
   heading(name, molecule) + match outcome {
-    :settled(solution, rounds) =>
-      "Settled after {rounds.with_noun("round", "rounds")}.\n\n" + results(molecule, solution)
+    :settled(solution, rounds) => "Settled after {rounds.with_noun("round", "rounds")}.\n\n"
+      + results(molecule, solution, rings_up_to)
     :unsettled(swings, rounds) => unsettled_charges(molecule, swings, rounds)
   }
 }
 
-fn results(molecule: Molecule, solution: Solution) -> Text {
-  sections = [
+fn results(molecule: Molecule, solution: Solution, rings_up_to: RingSize?) -> Text {
+  joined([
     diagram.draw(solution.filling),
-    ring_stability(molecule),
+    ring_sections(molecule, rings_up_to),
     bond_strengths(molecule, solution.density.orders),
     ranked_sites(molecule, solution.density.charges),
-  ]
+  ])
+}
 
+fn joined(sections: [Text]) -> Text {
   sections.filter(section => not section.is_empty()).join("\n")
 }
 
@@ -67,15 +82,55 @@ fn verdict_on(energy: F64) -> Verdict {
   if energy > 0.0 { :aromatic } else { :antiaromatic }
 }
 
-fn ring_stability(molecule: Molecule) -> Text {
-  var text = "Ring stability (plain Hückel, against the same bonds with no ring effect)\n"
+const stability_heading =
+  "Ring stability (plain Hückel, against the same bonds with no ring effect)\n"
+
+fn ring_sections(molecule: Molecule, rings_up_to: RingSize?) -> Text {
   if rings.is_too_large(molecule) {
-    return text + "  Not worked out for several rings and more than {rings.max_atoms} atoms.\n"
+    return stability_heading
+      + "  Not worked out for several rings and more than {rings.max_atoms} atoms.\n"
   }
 
-  energy = rings.resonance(molecule, [])?.total else return ""
+  max_size = rings_up_to else return total_only(molecule)
+  found = ring_search.find(molecule, max_size, max_ring_rows)
+  (stability, body) = if found.is_empty() {
+    (total_only(molecule), "  No ring has {max_size} atoms or fewer.\n")
+  } else if found.size > max_ring_rows {
+    (total_only(molecule), "  More than {max_ring_rows} rings: try a smaller --rings.\n")
+  } else {
+    resonance = rings.resonance(molecule, found) else panic("a ring was found")
+    (ring_stability(molecule, resonance.total), ring_table(molecule, found, resonance.effects))
+  }
+
+  joined([
+    stability,
+    "Each ring alone (in |β|; rings affect each other, so these needn't add up)\n" + body,
+  ])
+}
+
+fn total_only(molecule: Molecule) -> Text {
+  resonance = rings.resonance(molecule, []) else return ""
+  ring_stability(molecule, resonance.total)
+}
+
+fn ring_table(molecule: Molecule, listed: [Ring], effects: [F64]) -> Text {
+  var rows: List<List<Text>> = [["size", "effect", "verdict", "atoms"]]
+  for at, ring in listed {
+    rows.push([
+      "{ring.size}",
+      figures.signed(effects[at]),
+      verdict_on(effects[at]).term,
+      ring.map(atom => molecule.label(atom)).join("-"),
+    ])
+  }
+
+  indented_table(rows, [:right, :right])
+}
+
+fn ring_stability(molecule: Molecule, energy: F64) -> Text {
   subject = if rings.has_several(molecule) { "the rings make" } else { "the ring makes" }
   verdict = verdict_on(energy)
+  var text: Text = stability_heading
   text.add("  Resonance energy {figures.signed(energy)}|β|: ")
   text.add("{subject} {verdict.outcome} ({verdict.term}).\n")
   if molecule.electrons > 0 {

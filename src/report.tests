@@ -143,29 +143,45 @@ test "a plain report doesn't say that it settled" {
 }
 
 test "a ring that gains or loses a little over 0.05|β| gets a verdict" {
-  expect ring_stability(molecule_of("C ".repeat(8), "1-2-3-4-5-6-1-7 2-8"))
+  expect total_only(molecule_of("C ".repeat(8), "1-2-3-4-5-6-1-7 2-8"))
     .contains("+0.059|β|: the ring makes it more stable (aromatic)")
-  expect ring_stability(molecule_of("C ".repeat(8), "1-2-3-4-1-5 2-6 3-7 4-8"))
+  expect total_only(molecule_of("C ".repeat(8), "1-2-3-4-1-5 2-6 3-7 4-8"))
     .contains("-0.072|β|: the ring makes it less stable (antiaromatic)")
 }
 
 test "Hückel's rule is only mentioned for an even number of electrons" {
   charge = each(-2..=2)
-  expect ring_stability(samples.ring(6, charge)).contains("Hückel's rule") == (charge % 2 == 0)
+  expect total_only(samples.ring(6, charge)).contains("Hückel's rule") == (charge % 2 == 0)
 }
 
 test "the energy is shared out before it's rounded, unless there are no electrons" {
   // 0.273 / 6 would round to 0.046.
-  expect ring_stability(samples.ring(6)).contains("That is +0.045|β| for each π electron.\n")
-  expect ring_stability(samples.ring(3, 2)).contains("That is +0.268|β| for each π electron.\n")
-  expect ring_stability(samples.ring(3, 3)).contains("(not aromatic).\n  Hückel's rule: 0 π")
+  expect total_only(samples.ring(6)).contains("That is +0.045|β| for each π electron.\n")
+  expect total_only(samples.ring(3, 2)).contains("That is +0.268|β| for each π electron.\n")
+  expect total_only(samples.ring(3, 3)).contains("(not aromatic).\n  Hückel's rule: 0 π")
 }
 
 test "several rings are worked out up to 60 atoms, and one ring beyond that" {
   size = each(60, 61)
   path = List.filled_by(size, at => "{at + 1}").join("-")
-  several = ring_stability(molecule_of("C ".repeat(size), "{path} 1-6 {size - 5}-{size}"))
+  several = ring_sections(molecule_of("C ".repeat(size), "{path} 1-6 {size - 5}-{size}"), none)
   expect several.contains("the rings make it more stable") == (size == 60)
-  expect ring_stability(molecule_of("C ".repeat(size), "{path} 1-6"))
+  expect ring_sections(molecule_of("C ".repeat(size), "{path} 1-6"), none)
     .contains("the ring makes it more stable")
+}
+
+test "a table shows the rings and effects that the model finds" (seed: u64, size: u8) {
+  (molecule, _) = samples.renumbered(samples.random_molecule(seed), seed)
+  max_size = 3 + Int(size) % 10
+  report = plain("M", molecule, huckel.solve_plain(molecule), max_size)
+  expect_resonance(report, molecule)
+
+  (rows, wanted, names) =
+    (printed.rings(report), ring_model.rings(molecule, max_size), labels(molecule))
+  effects = wanted.map(ring => ring_model.effect(molecule, ring))
+  expect rows.map(row => row.atoms) == wanted.map(ring => ring.map(at => names[at]).join("-"))
+  expect rows.map(row => row.size) == wanted.map(ring => ring.size)
+  expect are_near(rows.map(row => row.effect), effects, rounding)
+  expect rows.map(row => row.verdict) == effects.map(wanted_verdict)
+  expect report.contains("\n  No ring has {max_size} atoms or fewer.\n") == wanted.is_empty()
 }

@@ -4,6 +4,8 @@ import ./molecule { Molecule }
 // Its atoms' indexes, from the lowest, toward the lower of that atom's two neighbors in the ring.
 pub type Ring = List<Size>
 
+pub type RingSize = Int where it >= 3, "must be at least 3"
+
 // The rings of at most `max_size` atoms, by size and then by their atoms. There can be millions, so
 // it stops once it has more than `limit`.
 pub fn find(molecule: Molecule, max_size: Int, limit: Size) -> List<Ring> {
