@@ -33,22 +33,38 @@ pub fn resonance(molecule: Molecule, listed: [Ring]) -> Resonance? {
 
   plain = huckel.solve_plain(molecule).filling
   if not has_several(molecule) {
-    total = gain(plain, filling.fill(depths_without_ring(molecule), molecule.electrons))
+    total = gain(molecule, plain, filled(molecule, depths_without_ring(molecule)))
     return Resonance { total, effects: List.filled(listed.size, total) }
   }
 
   weights = Weights(molecule)
   without_rings = weights.without_rings()
-  reference = filling.fill(matching.depths(without_rings), molecule.electrons)
+  reference = filled(molecule, matching.depths(without_rings))
   effects = listed.map(ring => {
     depths = matching.depths(weights.with_ring(without_rings, ring))
-    gain(filling.fill(depths, molecule.electrons), reference)
+    gain(molecule, filled(molecule, depths), reference)
   })
 
-  Resonance { total: gain(plain, reference), effects }
+  Resonance { total: gain(molecule, plain, reference), effects }
 }
 
-fn gain(levels: Filling, reference: Filling) -> F64 {
+fn filled(molecule: Molecule, take depths: List<filling.Depth>) -> Filling {
+  require depths.size == molecule.atoms.size
+
+  filling.fill(depths, molecule.electrons)
+}
+
+// An orbital for each atom, with at most two electrons in each, and all of them the molecule's.
+spec fn holds_electrons_of(molecule: Molecule, levels: Filling) -> Bool {
+  levels.electrons.size == molecule.atoms.size
+    and levels.electrons.sum() == molecule.atoms.sum(atom => atom.electrons) - molecule.charge
+    and every count in levels.electrons { 0 <= count <= 2 }
+}
+
+// All levels are compared here.
+fn gain(molecule: Molecule, levels: Filling, reference: Filling) -> F64 {
+  proved require holds_electrons_of(molecule, levels) and holds_electrons_of(molecule, reference)
+
   filling.in_betas(levels.total_depth() - reference.total_depth())
 }
 
