@@ -160,10 +160,26 @@ fn check_connected(atom_count: Size, bonds: [Bond]) {
 
 pub fn Molecule.label(self, at: Size) -> Text { @atoms[at].label(at) }
 
+pub spec fn are_bonded(bonds: [Bond], a: Int, b: Int) -> Bool {
+  any i in 0..bonds.size { joins(bonds[i], a, b) }
+}
+
 // For each atom, the atoms that it's bonded to.
 pub fn Molecule.neighbors(self) -> List<List<Size>> {
+  claim result.size == @atoms.size
+  claim every at in 0..@atoms.size {
+    every other: Size { result[at].has(other) == are_bonded(@bonds, at, other) }
+  }
+
   var neighbors = List.filled(@atoms.size, List<Size>())
-  for bond in @bonds {
+  for done, bond in @bonds {
+    invariant neighbors.size == @atoms.size
+    invariant every at in 0..@atoms.size {
+      every other: Size {
+        neighbors[at].has(other) == any i in 0..done { joins(@bonds[i], at, other) }
+      }
+    }
+
     neighbors[bond.from].push(bond.to)
     neighbors[bond.to].push(bond.from)
   }

@@ -99,7 +99,10 @@ fn ring_sections(molecule: Molecule, rings_up_to: RingSize?) -> Text {
     (total_only(molecule), "  More than {max_ring_rows} rings: try a smaller --rings.\n")
   } else {
     resonance = rings.resonance(molecule, found) else panic("a ring was found")
-    (ring_stability(molecule, resonance.total), ring_table(molecule, found, resonance.effects))
+    (
+      ring_stability(molecule, resonance.total),
+      ring_table(molecule, max_size, found, resonance.effects),
+    )
   }
 
   joined([
@@ -113,7 +116,14 @@ fn total_only(molecule: Molecule) -> Text {
   ring_stability(molecule, resonance.total)
 }
 
-fn ring_table(molecule: Molecule, listed: [Ring], effects: [F64]) -> Text {
+fn ring_table(molecule: Molecule, max_size: RingSize, listed: [Ring], effects: [F64]) -> Text {
+  // Every ring within the size is listed exactly once, and nothing else is.
+  proved require every ring: Ring {
+    listed.has(ring) == ring_search.is_ring(molecule, ring, max_size)
+  }
+
+  proved require listed.all_distinct(ring => ring) and 1 <= listed.size <= 100
+
   var rows: List<List<Text>> = [["size", "effect", "verdict", "atoms"]]
   for at, ring in listed {
     rows.push([
