@@ -173,7 +173,6 @@ pub fn Molecule.neighbors(self) -> List<List<Size>> {
 
   var neighbors = List.filled(@atoms.size, List<Size>())
   for done, bond in @bonds {
-    invariant neighbors.size == @atoms.size
     invariant every at in 0..@atoms.size {
       every other: Size {
         neighbors[at].has(other) == any i in 0..done { joins(@bonds[i], at, other) }

@@ -132,7 +132,6 @@ fn Search.can_close(self, path: [Size]) -> Bool {
 
   var is_seen = List.filled_by(@neighbors.size, atom => atom < path[0])
   for done, atom in path {
-    invariant is_seen.size == @neighbors.size
     invariant every at in 0..is_seen.size { is_seen[at] == (at < path[0] or path[..done].has(at)) }
 
     is_seen[atom] = true
@@ -141,7 +140,6 @@ fn Search.can_close(self, path: [Size]) -> Bool {
   var ends: List<Size> = [path[path.size - 1]], size = path.size
   while size <= @max_size and not ends.is_empty() {
     invariant is_seen.size == @neighbors.size and size >= path.size
-    invariant every atom in ends { atom < is_seen.size and is_seen[atom] }
     invariant every ring: Ring {
       if @leads_to(path, ring) { is_followed(ring, path.size - 1, size - 1, is_seen, ends) }
     }
