@@ -79,10 +79,12 @@ pub fn is_bare_ring(molecule: Molecule) -> Bool {
   bond_counts.all(count => count == 2)
 }
 
-fn closing_bond(molecule: Molecule) -> Bond {
+fn closing_bond(matrix: eigen.Matrix) -> Bond {
   var pieces = graph.UnionFind.new()
-  for bond in molecule.bonds {
-    if not pieces.union(bond.from, bond.to) { return bond }
+  for to, row in matrix {
+    for from in 0..to {
+      if row[from] != 0.0 and not pieces.union(from, to) { return Bond { from, to } }
+    }
   }
 
   panic("the molecule has a ring")
@@ -93,8 +95,11 @@ fn closing_bond(molecule: Molecule) -> Bond {
 // The complex matrix A + iB has the levels of the real one [A, -B; B, A], which has each twice.
 fn depths_without_ring(molecule: Molecule) -> List<filling.Depth> {
   size = molecule.atoms.size
-  Bond { from, to } = closing_bond(molecule)
-  var real = huckel.plain_matrix(molecule)
+
+  // In the standard order, even the rounding doesn't depend on how the molecule was listed.
+  (listed, order) = (huckel.plain_matrix(molecule), molecule.symmetry.standard_order)
+  var real = order.map(row => order.map(column => listed[row][column]))
+  Bond { from, to } = closing_bond(real)
   k = real[from][to]
   real[from][to] = 0.0
   real[to][from] = 0.0
