@@ -123,7 +123,13 @@ fn Tridiagonal.diagonalize(edit self) {
   for last in reverse 1..@diagonal.size {
     var sweeps = 0
     while not (@beside[last - 1].abs() <= negligible) {
-      if sweeps == max_sweeps_per_value { panic("the QR sweeps didn't converge") }
+      if sweeps == max_sweeps_per_value {
+        // Where hundreds of values are equal, each sweep's own rounding errors, which grow with the
+        // rows that it crosses, can keep this entry just above negligible.
+        if @beside[last - 1].abs() <= negligible * F64(@diagonal.size) { break }
+        panic("the QR sweeps didn't converge")
+      }
+
       sweeps += 1
 
       var first = last - 1

@@ -24,3 +24,9 @@ done)
 { carbons 600; echo "$rings"; } | "$PROGRAM" --plain > rings
 grep -q '600 atoms, 699 bonds' rings
 test "$(grep -o '↑↓' rings | wc -l)" -eq 300
+
+# A branching molecule with one ring has a level that's repeated hundreds of times, and rounding
+# errors among those mustn't stop the solver.
+branches=$(for at in $(seq 2 376); do echo "bonds $((at / 2))-$at"; done)
+{ carbons 376; echo "$branches"; echo "bonds 265-261"; } | "$PROGRAM" --plain > branches
+grep -q 'Resonance energy' branches
