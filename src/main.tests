@@ -361,6 +361,23 @@ test "a reader that goes away ends the tool with 141" with scenarios {
 
 const examples = embed "../examples/"
 
+test "buckminsterfullerene owes more to its hexagons than to its pentagons" with scenarios {
+  (_, ball) =
+    examples.first_where(((name, _)) => name == "buckminsterfullerene.txt") else panic("no ball")
+  with_tool(() => {
+    shown = about_rings("--plain --rings 6", ball.utf8_lossy())
+    expect shown.contains(
+      "+1.643|β|: the rings make it more stable (aromatic).\n  That is +0.027|β|"
+    )
+    rows = printed.rings(shown)
+    expect rows.map(row => (row.size, row.effect, row.verdict))
+      == List.filled(12, (5, 0.008, Text("not aromatic")))
+        + List.filled(20, (6, 0.077, Text("aromatic")))
+    expect [0, 11, 12, 31].map(at => rows[at].atoms)
+      == ["C1-C2-C4-C3-C5", "C56-C58-C57-C60-C59", "C1-C2-C11-C12-C7-C6", "C49-C50-C59-C60-C55-C54"]
+  })
+}
+
 test "every example settles, but for the one that shows oscillation" with scenarios {
   with_tool(() => {
     for (name, contents) in examples {
