@@ -1,6 +1,6 @@
 # Electrons in Flat Molecules
 
-`huckel` solves the π electron levels of a flat molecule by the Hückel method, and repeats until the charges and bond lengths agree with the orbitals. It prints a level diagram, what a ring does for stability, the bond strengths and the most electron-rich sites.
+`huckel` solves the π electron levels of a flat molecule by the Hückel method, and repeats until the charges and bond lengths agree with the orbitals. It prints a level diagram, what the rings do for stability, the bond strengths and the most electron-rich sites.
 
     stet build -o tmp/huckel
     tmp/huckel examples/pyrrole.txt
@@ -50,6 +50,26 @@ More to try:
 
 The exit code is 0 for an answer, 1 for a mistake in the molecule, 2 for a wrong option or a file that can't be read or written, and 3 if the charges didn't settle.
 
+## Which ring helps or hurts
+
+`--rings N` lists every ring of at most N atoms, where N is at least 3. A ring is any closed path that repeats no atom, so azulene's rim counts.
+
+    tmp/huckel examples/azulene.txt --rings 10
+
+```
+Ring stability (plain Hückel, against the same bonds with no ring effect)
+  Resonance energy +0.151|β|: the rings make it more stable (aromatic).
+  That is +0.015|β| for each π electron.
+
+Each ring alone (in |β|; rings affect each other, so these needn't add up)
+  size  effect  verdict       atoms
+     5  +0.022  not aromatic  C1-C2-C3-C4-C10
+     7  +0.008  not aromatic  C4-C5-C6-C7-C8-C9-C10
+    10  +0.148  aromatic      C1-C2-C3-C4-C5-C6-C7-C8-C9-C10
+```
+
+To compare molecules of different sizes, use the energy for each π electron. If more than 100 rings qualify, the table gives way to a line that asks for a smaller N. With several rings and more than 60 atoms, neither section is worked out.
+
 ## Listing a molecule
 
     name Pyrrole         # optional
@@ -78,7 +98,8 @@ List only the atoms that share π electrons, so no hydrogens, and list a double 
 - A bond of π order p is as long as its atoms' radii, less 0.18 p Å. Its entry in the matrix is β times both atoms' k, times exp(0.18 (p - 2/3) / 0.3106), so a shorter bond is stronger.
 - `--plain` leaves q and p out of the matrix, and solves it once. Otherwise that's the starting point, and each round moves q and p part of the way to what the orbitals say. The run is settled when they agree within 10⁻⁹, and unsettled if they don't within 1,000 rounds, or `--rounds`.
 - The atoms are solved in a standard order, so that even the rounding doesn't depend on how they were listed. Atoms and bonds that are alike by symmetry are kept exactly alike.
-- A molecule with just one ring also gets its topological resonance energy, which always comes from the plain method.
+- The resonance energy is the topological one: how much deeper the electrons lie in the plain levels than in the reference levels. Those are the roots of the matching polynomial, which is the plain matrix's characteristic polynomial without the terms that go around any ring.
+- A ring's effect is how much deeper they lie than in the reference levels, once the terms that go around that ring and no other are put back. Both figures always come from the plain method.
 
 It's a teaching model, good for trends. To compare total energies, use `--plain`, since with feedback the sum leaves out the cost of squeezing bonds and counts the charges' effect twice.
 
@@ -87,7 +108,7 @@ The report doesn't warn of these, so keep them in mind:
 - **A triple bond's second pair of π electrons is left out,** since each atom has one π orbital. Benzonitrile's C-N bond comes out at 1.28 Å, where the real one is 1.16. The same goes for two double bonds on one atom.
 - **A symmetric molecule never distorts.** Cyclobutadiene stays a square with two unpaired electrons, though the real one is a rectangle.
 
-There's no limit on size, but time grows with the cube of the atoms and memory with the square. A chain of 200 atoms settles in under a second, and one of 1,400 in about a minute.
+There's no limit on the size of a molecule, but time grows with the cube of the atoms and memory with the square. A chain of 200 atoms settles in under a second, and one of 1,400 in about a minute. Buckminsterfullerene with `--rings 6` takes under a second, and a long table for a tangle of 60 atoms about five.
 
 ## What's proved, and what's tested
 
@@ -111,10 +132,17 @@ These start from what was read. Reading the text, each kind's limit and the reas
 
 Whether the matrix, its orbitals and the charges from them are worked out correctly is only tested. So is the report's text, including that it says "Settled" only for a settled run, and shows that run's numbers. So is that ordinary molecules do settle, and that the oscillating ones in the tests don't.
 
+**Proved** of the rings:
+- A table is made from a list that has every ring within the size exactly once, and nothing else. There, a ring is a closed path along the molecule's bonds through three or more different atoms, written from its lowest atom toward the lower neighbor.
+- Both sets of levels in each comparison hold exactly the molecule's electrons, at most two in an orbital. That there's one orbital for each atom is checked on every run.
+
+Printing that list, the order of its rows and the two lines that can take its place are only tested. So are the levels themselves, and the energies and verdicts that come from them.
+
 **Checked on every run:** that the solver's energies are finite and in order, and that it converged. If not, the program stops with no report.
 
 **Only tested:**
 - The levels, charges, π electrons, bond orders, lengths and ranks, as they're printed, against a separate, slow version on random molecules and on every kind of atom. That version takes its parameters from the table above, which the program's own table has to match. Nothing checks that table against the papers.
 - The same numerics against textbook values, and the resonance energy against published ones.
+- The resonance energy, its share for each electron, and each ring's effect and verdict, as they're printed, against a slow version that writes out every term of the determinant, on random molecules of up to 12 atoms. That renumbering the atoms changes none of them.
 - The ranges in an unsettled report, against the slow version for up to 20 rounds, and in one whole report of 1,000.
 - That the order of the atoms and bonds doesn't change the answer, and that symmetric molecules stay symmetric. That includes molecules whose atoms look alike from nearby, but aren't symmetric. Which atoms and bonds are symmetric is checked against a slow search.
