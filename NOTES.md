@@ -37,3 +37,4 @@ None.
 - A resonance energy or a ring's effect within 0.05|β| of zero, before rounding, is called "not aromatic". Hückel's 4n + 2 rule is only mentioned for a ring with nothing attached and an even number of electrons.
 - A run that's still drifting when its rounds run out is unsettled too, even if it doesn't oscillate. So is one that rounding errors alone keep oscillating, which is rare.
 - `--rounds` has no effect with `--plain`.
+- As with the other options, a number for `--rings` that needs more than 64 bits is a wrong option.
