@@ -1,7 +1,8 @@
 # Notes
 
 ## Open questions about the spec
-None.
+- **What should `--frontier` show when the highest occupied level has several orbitals, as benzene's does?** The ticket speaks of one orbital, but any mix of a level's orbitals is as good as another, so one orbital's squares would depend on how the atoms were listed, against rule 6. For now, a share is the mean of the squares over all the level's orbitals, even if the diagram draws one of them empty. So benzene's atoms are all alike. The section doesn't say that it took a mean.
+- **Should `--frontier` add anything to an unsettled report?** The ticket makes no exception, but that report has no level diagram to take the orbital from, and rule 5 forbids ranking its sites. For now, it adds nothing.
 
 ## Rules that must always hold
 1. The electrons placed total exactly what the atoms and the charge supply.
@@ -14,11 +15,13 @@ None.
 8. A table of rings lists every ring within the size exactly once, and nothing that isn't a ring of the molecule.
 9. Every set of levels that's compared holds exactly the molecule's electrons, at most two in an orbital.
 10. Renumbering the atoms changes no resonance energy, ring's effect or verdict, only how the rings are written and ordered.
+11. Before rounding, no share of the highest occupied orbital is negative, and a table's shares add up to 1.
+12. `--frontier` changes nothing else in a report, or its exit code.
 
 ## Other rules
 - Sites are ranked by net π charge, most negative first, and not by their count of π electrons. Boron brings no electron, so it's ranked as if its charge were 1 higher.
 - The parameters are the ones that README.md lists, and the user can't change them. A bond between two atoms that aren't carbon takes the product of their k.
-- An unsettled report shows only the range that each atom's charge moved in, even if only the bonds are drifting. It has no levels, bonds, ring stability or table of rings.
+- An unsettled report shows only the range that each atom's charge moved in, even if only the bonds are drifting. It has no levels, bonds, ring stability, table of rings or shares.
 - A symmetric molecule never distorts: atoms and bonds that are alike by symmetry stay alike.
 - A molecule that can't lie flat is solved as if it did, with no warning in the report.
 - Each atom has one π orbital, so the second pair of π electrons in a triple bond, or in two double bonds on one atom, is left out with no warning in the report.
@@ -29,6 +32,7 @@ None.
 - A partly filled level's electrons are shared evenly among its orbitals when charges and bond orders are worked out. The diagram shows whole electrons.
 - Orbitals are one level if each is within a millionth of β of the next. The diagram adds decimal places when it needs them to tell two levels apart, or to reach the first digit of a closed shell's gap.
 - Sites that tie to three places share a rank, and are listed in the order of their atoms. Every atom is listed.
+- `--frontier` ends the report with each atom's share of the highest orbital in the diagram that holds an electron, whether one or two. A share is the square of the atom's coefficient. The largest comes first, and ties are treated as they are among the sites. The heading names the atoms of rank 1, or says "all alike" if that's every atom. With no π electrons, the section is one line that says so.
 - The resonance energy is how much deeper the electrons lie in the plain levels than in the roots of the matching polynomial. A ring's effect is how much deeper they lie once the terms that go around that ring alone are put back. Both come from the plain method, and follow `--charge`.
 - The energy for each π electron is worked out before any rounding, and is left out if there are no π electrons.
 - With several rings and more than 60 atoms, "Ring stability" only says that it isn't worked out, and `--rings` adds nothing. A molecule with one ring or none has no limit.
