@@ -119,6 +119,11 @@ pub fn Filling.levels(self) -> List<Level> {
   levels
 }
 
+// The highest level that holds an electron, or none if there are no electrons.
+pub fn Filling.highest_occupied(self) -> Level? {
+  level_around(@depths, try @electrons.find_last_where(count => count > 0))
+}
+
 pub fn Filling.electrons_in(self, level: Level) -> [Occupancy] {
   @electrons[level.start..level.end]
 }

@@ -15,6 +15,14 @@ test "benzene's levels, from empty to full" {
   expect fill(benzene, 6).levels().map(level => level.size()) == [1, 2, 2, 1]
 }
 
+test "the highest occupied level is the whole level, however few electrons it holds" {
+  expect fill(benzene, 0).highest_occupied() is none
+  expect fill(benzene, each(1..=2)).highest_occupied() == Level { start: 0, end: 1 }
+  expect fill(benzene, each(3..=6)).highest_occupied() == Level { start: 1, end: 3 }
+  expect fill(benzene, each(7..=10)).highest_occupied() == Level { start: 3, end: 5 }
+  expect fill(benzene, each(11..=12)).highest_occupied() == Level { start: 5, end: 6 }
+}
+
 test "energies are equal up to a millionth of β, and a chain of them is one level" {
   expect placed([1000, 0], 2) == "11"
   expect placed([1001, 0], 2) == "20"

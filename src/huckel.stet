@@ -1,13 +1,19 @@
 // One round of the Hückel method: build the matrix, find its orbitals, fill them, and see where
 // that puts the electrons. Energies are in units of β, measured from α.
 import ./eigen { Eigenpair, Matrix }
-import ./filling { Filling }
+import ./filling { Filling, Level }
 import ./molecule { Bond, Molecule }
 
 // Where the π electrons are: a net charge for each atom, and a π bond order for each bond.
 pub data Density { charges: List<F64>, orders: List<F64> }
 
-pub data Solution { filling: Filling, density: Density }
+pub data Solution {
+  filling: Filling,
+  density: Density,
+
+  // Each atom's share of the highest occupied orbital, or none if there are no electrons.
+  frontier_shares: List<F64>?,
+}
 
 // In ångströms for each unit of π bond order, from Coulson and Gołębiewski.
 const shortening = 0.18
@@ -76,7 +82,20 @@ pub fn solve(molecule: Molecule, take matrix: Matrix) -> Solution {
   orbitals = eigen.decompose_in_order(matrix, molecule.symmetry.standard_order)
   filled =
     filling.fill(orbitals.map(orbital => filling.depth_of(orbital.value)), molecule.electrons)
-  Solution { density: density_of(molecule, orbitals, filled), filling: filled }
+  Solution {
+    density: density_of(molecule, orbitals, filled),
+    frontier_shares: filled.highest_occupied().map(level => shares_of(orbitals, level)),
+    filling: filled,
+  }
+}
+
+// The square of each atom's coefficient. If the level has several orbitals, any mix of them is as
+// good as the ones that we found, and only their mean is the same for every mix.
+fn shares_of(orbitals: [Eigenpair], level: Level) -> List<F64> {
+  List.filled_by(orbitals.size, atom => {
+    orbitals[level.start..level.end].sum(orbital => orbital.vector[atom] * orbital.vector[atom])
+      / F64(level.size())
+  })
 }
 
 fn density_of(molecule: Molecule, orbitals: [Eigenpair], filled: Filling) -> Density {

@@ -1,3 +1,4 @@
+import math
 import ./model
 import ./samples { are_near, azulene, benzyl, chain, molecule_of, naphthalene, ring }
 
@@ -55,6 +56,43 @@ test "a partly filled level leaves every atom of a ring alike" {
   expect are_near(density.orders, List.filled(size, density.orders[0]), 1e-12)
 }
 
+fn plain_shares(molecule: Molecule) -> List<F64> {
+  solve_plain(molecule).frontier_shares else panic("no electrons")
+}
+
+test "the shares of a chain's highest orbital follow a sine wave" {
+  size = each(2..=8)
+  electrons = each(1..=2 * size)
+  angle = math.pi * F64(electrons.ceil_div(2)) / F64(size + 1)
+  wanted = List.filled_by(size, at => 2.0 * (angle * F64(at + 1)).sin().powi(2) / F64(size + 1))
+  expect are_near(plain_shares(chain(size, size - electrons)), wanted, 1e-12)
+}
+
+test "a lone atom has the whole orbital" {
+  expect plain_shares(Molecule([:carbon], [], each(0, -1))) == [1.0]
+}
+
+test "a ring's atoms have equal shares, however its highest level is filled" {
+  size = each(3..=8)
+  shares = plain_shares(ring(size, each(-size..size)))
+  expect are_near(shares, List.filled(size, 1.0 / F64(size)), 1e-12)
+}
+
+test "a level's shares are the mean of its orbitals', even if one is drawn empty" {
+  // Trimethylenemethane has two orbitals at α, which lie on its three ends.
+  shares = plain_shares(molecule_of("C C C C", "2-1-3 1-4", each(-2..=1)))
+  expect are_near(shares, [0.0, 1.0, 1.0, 1.0].map(thirds => thirds / 3.0), 1e-12)
+}
+
+test "shares add up to 1, are never negative and are equal for twins, at any charge" (seed: u64) {
+  for drawn in [samples.random_molecule(seed), samples.random_look_alikes(seed)] {
+    for electrons in 0..=2 * drawn.atoms.size {
+      molecule = Molecule(drawn.atoms, drawn.bonds, drawn.charge + drawn.electrons - electrons)
+      samples.expect_sound_shares(molecule, solve_plain(molecule).frontier_shares)
+    }
+  }
+}
+
 test "the plain method agrees with the model" (seed: u64) {
   molecule = samples.random_molecule(seed)
   (solved, wanted) = (solve_plain(molecule), model.plain(molecule))
@@ -62,6 +100,7 @@ test "the plain method agrees with the model" (seed: u64) {
   expect solved.filling.electrons.map(count => Int(count)) == wanted.electrons
   expect are_near(solved.density.charges, wanted.charges, 1e-9)
   expect are_near(solved.density.orders, wanted.orders, 1e-9)
+  expect are_near(solved.frontier_shares else [], wanted.frontier_shares, 1e-9)
 }
 
 test "which end of a bond is listed first doesn't even change the rounding" {

@@ -34,6 +34,7 @@ pub data Round {
   charges: List<F64>,
   orders: List<F64>,
   lengths: List<F64>,
+  frontier_shares: List<F64>,  // This is empty if there are no electrons.
 }
 
 data Orbital { level: F64, weights: List<F64> }
@@ -83,12 +84,16 @@ pub fn round(molecule: Molecule, charges: [F64], orders: [F64]) -> Round {
   orbitals = orbitals_of(matrix)
   all = List.filled_by(atoms.size, i => i)
   peers = all.map(i => all.filter(j => (orbitals[i].level - orbitals[j].level).abs() <= 1e-6))
-  var electrons = List.filled(atoms.size, 0)
+  var electrons = List.filled(atoms.size, 0), last_level = List<Int>()
   for _ in 0..atoms.sum(atom => atom.electrons) - molecule.charge {
     deepest = electrons.find_where(count => count < 2) else panic("no room")
     emptiest = peers[deepest].min_by(j => electrons[j]) else panic("an orbital is its own peer")
     electrons[emptiest] += 1
+    last_level = peers[emptiest]
   }
+
+  // The highest orbital's shares are where the last electron is, if it's spread over its level.
+  last_electron = all.map(i => if last_level.has(i) { 1.0 / F64(last_level.size) } else { 0.0 })
 
   shares = peers.map(level => F64(level.sum(j => electrons[j])) / F64(level.size))
   new_orders = molecule.bonds.map(bond => shared(orbitals, shares, bond.from, bond.to))
@@ -102,6 +107,11 @@ pub fn round(molecule: Molecule, charges: [F64], orders: [F64]) -> Round {
         + atoms[molecule.bonds[i].to].radius
         - 0.18 * new_orders[i]
     }),
+    frontier_shares: if last_level.is_empty() {
+      []
+    } else {
+      all.map(i => shared(orbitals, last_electron, i, i))
+    },
   }
 }
 

@@ -127,6 +127,15 @@ pub fn bond_places(molecule: Molecule, shuffled: Molecule, places: [Int]) -> Lis
   })
 }
 
+// What must hold of any solution's shares of its highest occupied orbital.
+pub fn expect_sound_shares(molecule: Molecule, found: List<F64>?) {
+  expect (found is none) == (molecule.electrons == 0)
+  shares = found else return
+  expect shares.size == molecule.atoms.size and shares.all(share => share >= 0.0)
+  expect shares.sum().is_near(1.0, 1e-12)
+  expect are_near(shares, molecule.symmetry.atom_twins.map(twin => shares[twin]), 1e-8)
+}
+
 pub fn are_near(found: [F64], wanted: [F64], tolerance: F64) -> Bool {
   if found.size != wanted.size { return false }
   for at, x in found {
