@@ -17,6 +17,12 @@ import ./sites
 data Options {
   file: cli.File?,
   charge: Int?,  // use this charge in place of the file's
+
+  // show each atom's share of the highest occupied orbital. The shares are a guide
+  // to where a molecule reacts, and can miss: with feedback they put indole's C2
+  // first, though it reacts at C3
+  frontier: Bool,
+
   plain: Bool,  // solve the textbook matrix once, with no feedback
   rings: ring_search.RingSize?,  // show what each ring of at most N atoms does alone
   rounds: settling.Rounds = settling.default_rounds,  // give up after this many rounds
@@ -57,7 +63,7 @@ fn run(options: Options) -> u8 {
   claim before huckel.solve(solved, _) { last Molecule.new returned checked and solved == checked }
 
   // What's reported is what settling found.
-  claim before report.repeated(_, reported, outcome, _) {
+  claim before report.repeated(_, reported, outcome, _, _) {
     last settling.settle(solved, _) returned found
       and reported == solved
       and identical(outcome, found)
@@ -90,12 +96,13 @@ fn run(options: Options) -> u8 {
   }
 
   if options.plain {
-    print(report.plain(name, molecule, huckel.solve_plain(molecule), options.rings))
+    solution = huckel.solve_plain(molecule)
+    print(report.plain(name, molecule, solution, options.rings, options.frontier))
     return 0
   }
 
   outcome = settling.settle(molecule, options.rounds)
-  print(report.repeated(name, molecule, outcome, options.rings))
+  print(report.repeated(name, molecule, outcome, options.rings, options.frontier))
   if outcome is :settled(_, _) { 0 } else { unsettled }
 }
 

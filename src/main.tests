@@ -299,6 +299,172 @@ test "several rings and 61 atoms are too many" with scenarios {
   })
 }
 
+// Checks that --frontier adds a blank line and `section` to the report, and changes nothing else.
+fn expect_frontier(options: Str, input: Str, section: Str) {
+  with_tool(() => {
+    usual = run_command(options, input: input).stdout
+    expect run_command("--frontier {options}", input: input)
+      == CommandResult { stdout: "{usual}\n{section}\n" }
+  })
+}
+
+test "pyrrole's highest orbital lies mostly on C2 and C5" with scenarios {
+  section = """
+    Largest share of the highest occupied orbital: C2, C5
+      rank  atom  share
+         1  C2    0.348
+         1  C5    0.348
+         3  C3    0.152
+         3  C4    0.152
+         5  N1    0.000
+    """
+
+  expect_frontier("", "atoms N: C C C C\nbonds 1-2-3-4-5-1", section)
+}
+
+test "naphthalene's lies next to the shared bond" with scenarios {
+  section = """
+    Largest share of the highest occupied orbital: C1, C4, C6, C9
+      rank  atom  share
+         1  C1    0.181
+         1  C4    0.181
+         1  C6    0.181
+         1  C9    0.181
+         5  C2    0.069
+         5  C3    0.069
+         5  C7    0.069
+         5  C8    0.069
+         9  C5    0.000
+         9  C10   0.000
+    """
+
+  expect_frontier(
+    "--plain",
+    "atoms C C C C C C C C C C\nbonds 1-2-3-4-5-6-7-8-9-10-1 5-10",
+    section,
+  )
+}
+
+test "the highest orbital may hold just one electron" with scenarios {
+  section = """
+    Largest share of the highest occupied orbital: C1, C3
+      rank  atom  share
+         1  C1    0.500
+         1  C3    0.500
+         3  C2    0.000
+    """
+
+  expect_frontier("", "atoms C C C\nbonds 1-2-3", section)
+}
+
+test "the shares follow --plain and --charge" with scenarios {
+  section = """
+    Largest share of the highest occupied orbital: C1, C4
+      rank  atom  share
+         1  C1    0.362
+         1  C4    0.362
+         3  C2    0.138
+         3  C3    0.138
+    """
+
+  expect_frontier("--plain --charge -1", "atoms C C C C\nbonds 1-2-3-4", section)
+}
+
+test "--frontier works together with --rings" with scenarios {
+  section = """
+    Largest share of the highest occupied orbital: C1, C3
+      rank  atom  share
+         1  C1    0.276
+         1  C3    0.276
+         3  C6    0.114
+         3  C8    0.114
+         5  C4    0.092
+         5  C10   0.092
+         7  C5    0.018
+         7  C9    0.018
+         9  C2    0.000
+         9  C7    0.000
+    """
+
+  expect_frontier(
+    "--rings 7",
+    "atoms C C C C C C C C C C\nbonds 1-2-3-4-5-6-7-8-9-10-1 4-10",
+    section,
+  )
+}
+
+test "the shares miss where indole reacts, as the help says" with scenarios {
+  section = """
+    Largest share of the highest occupied orbital: C2
+      rank  atom  share
+         1  C2    0.251
+         2  C3    0.201
+         3  C7    0.156
+         4  C5    0.148
+         5  C8    0.080
+         6  C4    0.068
+         7  N1    0.051
+         8  C9    0.045
+         9  C6    0.000
+    """
+
+  expect_frontier("", "atoms N: C C C C C C C C\nbonds 1-2-3-4-5-6-7-8-9-1 4-9", section)
+}
+
+test "the highest orbital may be the top one" with scenarios {
+  section = """
+    Largest share of the highest occupied orbital: all alike
+      rank  atom  share
+         1  C1    0.500
+         1  C2    0.500
+    """
+
+  expect_frontier("--charge -2", "atoms C C\nbonds 1-2", section)
+}
+
+test "with no electrons there are no shares" with scenarios {
+  section = """
+    Largest share of the highest occupied orbital: none, with no π electrons
+    """
+
+  expect_frontier("--charge 2", "atoms C C\nbonds 1-2", section)
+}
+
+test "benzene's atoms are all alike, though its highest level has two orbitals" with scenarios {
+  section = """
+    Largest share of the highest occupied orbital: all alike
+      rank  atom  share
+         1  C1    0.167
+         1  C2    0.167
+         1  C3    0.167
+         1  C4    0.167
+         1  C5    0.167
+         1  C6    0.167
+    """
+
+  expect_frontier("{each("", "--plain")} --charge {each(-1, 0, 1)}", benzene, section)
+}
+
+test "--frontier changes nothing in an unsettled report, or in a refusal" with scenarios {
+  (options, exit_code) = each(("", 3), ("--rounds 7 --rings 6", 3), ("--charge 7", 1))
+  hopping = "atoms C C C C C C\nbonds 1-2-3-4-5 2-6\ncharge 1"
+  with_tool(() => {
+    ran = run_command("--frontier {options}", input: hopping)
+    expect ran.exit_code == exit_code and ran == run_command(options, input: hopping)
+  })
+}
+
+test "the help shows --frontier, and says that it can miss" with scenarios {
+  with_tool(() => {
+    help = run_command("--help").stdout.words().list().join(" ")
+    expect help.contains(
+      "--frontier show each atom's share of the highest occupied orbital. The shares are a guide "
+        + "to where a molecule reacts, and can miss: with feedback they put indole's C2 first, "
+        + "though it reacts at C3 --plain"
+    )
+  })
+}
+
 test "the charge comes from the option, or else from the file" with scenarios {
   with_tool(() => {
     cation = "{benzene}charge 1"

@@ -8,23 +8,25 @@ import ./molecule { Bond, Molecule }
 import ./ring_search { Ring, RingSize }
 import ./rings
 import ./settling { Outcome, Rounds, Swing }
-import ./sites
+import ./sites { Site }
 
 const full_bar = 20            // The length of the bar for a π bond order of 1.
 const slight_resonance = 0.05  // In |β|. Fulvene, which isn't aromatic, has 0.02.
 const max_ring_rows = 100
 
 // The report for the textbook method, which solves the matrix once. With `rings_up_to`, either
-// report lists the rings of at most that many atoms.
+// report lists the rings of at most that many atoms. With `frontier`, it ends with the atoms'
+// shares of the highest occupied orbital.
 pub fn plain(
   name: Str,
   molecule: Molecule,
   solution: Solution,
   rings_up_to: RingSize? = none,
+  frontier: Bool = false,
 ) -> Text {
   heading(name, molecule)
     + "Plain Hückel: charges and bond lengths aren't fed back.\n\n"
-    + results(molecule, solution, rings_up_to)
+    + results(molecule, solution, rings_up_to, frontier)
 }
 
 pub fn repeated(
@@ -32,24 +34,31 @@ pub fn repeated(
   molecule: Molecule,
   outcome: Outcome,
   rings_up_to: RingSize? = none,
+  frontier: Bool = false,
 ) -> Text {
   claim if outcome is :unsettled(_, _) { sites.rank never called }
   claim if outcome is :unsettled(_, _) { unsettled_charges returned _ }
 
   heading(name, molecule) + match outcome {
     :settled(solution, rounds) => "Settled after {rounds.with_noun("round", "rounds")}.\n\n"
-      + results(molecule, solution, rings_up_to)
+      + results(molecule, solution, rings_up_to, frontier)
     :unsettled(swings, rounds) => unsettled_charges(molecule, swings, rounds)
   }
 }
 
-fn results(molecule: Molecule, solution: Solution, rings_up_to: RingSize?) -> Text {
-  joined([
+fn results(molecule: Molecule, solution: Solution, rings_up_to: RingSize?, frontier: Bool) -> Text {
+  usual = joined([
     diagram.draw(solution.filling),
     ring_sections(molecule, rings_up_to),
     bond_strengths(molecule, solution.density.orders),
     ranked_sites(molecule, solution.density.charges),
   ])
+
+  if frontier {
+    usual + "\n" + ranked_shares(molecule, solution.frontier_shares)
+  } else {
+    usual
+  }
 }
 
 fn joined(sections: [Text]) -> Text {
@@ -192,9 +201,25 @@ fn ranked_sites(molecule: Molecule, charges: [F64]) -> Text {
     ])
   }
 
-  richest = ranking.filter(site => site.rank == 1).map(site => molecule.label(site.atom))
-  verdict = if richest.size == ranking.size { "all alike" } else { richest.join(", ") }
-  "Most electron-rich sites: {verdict}\n" + indented_table(rows, [:right, :left, :right, :right])
+  "Most electron-rich sites: {leaders(molecule, ranking)}\n"
+    + indented_table(rows, [:right, :left, :right, :right])
+}
+
+fn ranked_shares(molecule: Molecule, frontier_shares: List<F64>?) -> Text {
+  title = "Largest share of the highest occupied orbital"
+  shares = frontier_shares else return "{title}: none, with no π electrons\n"
+  ranking = sites.rank_shares(shares)
+  var rows: List<List<Text>> = [["rank", "atom", "share"]]
+  for site in ranking {
+    rows.push(["{site.rank}", molecule.label(site.atom), figures.fixed(shares[site.atom])])
+  }
+
+  "{title}: {leaders(molecule, ranking)}\n" + indented_table(rows, [:right, :left, :right])
+}
+
+fn leaders(molecule: Molecule, ranking: [Site]) -> Text {
+  first = ranking.filter(site => site.rank == 1).map(site => molecule.label(site.atom))
+  if first.size == ranking.size { "all alike" } else { first.join(", ") }
 }
 
 fn unsettled_charges(molecule: Molecule, swings: [Swing], rounds: Rounds) -> Text {
