@@ -83,6 +83,16 @@ pub fn sites(report: Str) -> List<Site> {
   })
 }
 
+pub data Share { rank: Int, label: Text, share: F64 }
+
+pub fn shares(report: Str) -> List<Share> {
+  cells(report, "Largest share").map(row => Share {
+    rank: row[0].to_int() else panic("{row[0]} isn't a rank"),
+    label: row[1],
+    share: number(row[2]),
+  })
+}
+
 pub data Swing { label: Text, from: F64, to: F64 }
 
 pub fn swings(report: Str) -> List<Swing> {

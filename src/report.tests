@@ -63,6 +63,25 @@ fn expect_sites(report: Str, molecule: Molecule, wanted: Round) {
   expect report.contains("Most electron-rich sites: {verdict}\n")
 }
 
+fn expect_shares(report: Str, molecule: Molecule, wanted: Round) {
+  title = "\n\nLargest share of the highest occupied orbital"
+  if wanted.frontier_shares.is_empty() {
+    expect report.ends_with("{title}: none, with no π electrons\n")
+    return
+  }
+
+  (rows, names) = (printed.shares(report), labels(molecule))
+  expect rows.size == names.size
+  by_atom = names.map(name => rows.first_where(row => row.label == name) else panic("no {name}"))
+  expect are_near(by_atom.map(row => row.share), wanted.frontier_shares, rounding)
+  expect rows.all(row => row.rank == 1 + rows.count(other => other.share > row.share))
+  expect rows.map(row => (row.rank, names.find(row.label) else 0)).is_sorted()
+
+  largest = rows.filter(row => row.rank == 1).map(row => row.label)
+  verdict = if largest.size == rows.size { "all alike" } else { largest.join(", ") }
+  expect report.contains("{title}: {verdict}\n")
+}
+
 fn wanted_verdict(energy: F64) -> Text {
   if energy >= 0.05 {
     "aromatic"
@@ -97,12 +116,15 @@ fn expect_shows(report: Str, molecule: Molecule, wanted: Round) {
 }
 
 fn expect_reports_match_model(molecule: Molecule) {
-  expect_shows(plain("M", molecule, huckel.solve_plain(molecule)), molecule, model.plain(molecule))
+  (solved, textbook) = (huckel.solve_plain(molecule), model.plain(molecule))
+  expect_shows(plain("M", molecule, solved), molecule, textbook)
+  expect_shares(plain("M", molecule, solved, frontier: true), molecule, textbook)
 
   outcome = settling.settle(molecule)
   if outcome is :settled(solution, _) {
     wanted = model.round(molecule, solution.density.charges, solution.density.orders)
     expect_shows(repeated("M", molecule, outcome), molecule, wanted)
+    expect_shares(repeated("M", molecule, outcome, frontier: true), molecule, wanted)
   }
 }
 
@@ -113,6 +135,20 @@ test "a report shows what the model finds" (seed: u64) {
 test "a report shows what the model finds for each kind of atom" {
   symbol = each(model.published).symbol
   expect_reports_match_model(molecule_of("C C {symbol}", "1-2-3", each(-1, 0, 1)))
+}
+
+test "renumbering the atoms changes no printed share or rank" (seed: u64, shuffle: u64) {
+  for molecule in [samples.random_molecule(seed), samples.random_look_alikes(seed)] {
+    (shuffled, places) = samples.renumbered(molecule, shuffle)
+    before = printed.shares(ranked_shares(molecule, huckel.solve_plain(molecule).frontier_shares))
+    after = printed.shares(ranked_shares(shuffled, huckel.solve_plain(shuffled).frontier_shares))
+    (old_names, new_names) = (labels(molecule), labels(shuffled))
+    expect before.size == after.size
+    for row in before {
+      at = old_names.find(row.label) else panic("no {row.label}")
+      expect after.has(printed.Share { ..row, label: new_names[places[at]] })
+    }
+  }
 }
 
 test "an unsettled report shows each charge's range over the later half of the rounds" {

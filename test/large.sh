@@ -31,6 +31,11 @@ branches=$(for at in $(seq 2 376); do echo "bonds $((at / 2))-$at"; done)
 { carbons 376; echo "$branches"; echo "bonds 265-261"; } | "$PROGRAM" --plain > branches
 grep -q 'Resonance energy' branches
 
+# Its highest occupied level is that one, and the shares still come out with a row for each atom.
+{ carbons 376; echo "$branches"; echo "bonds 265-261"; } | "$PROGRAM" --plain --frontier > shares
+head -n "$(wc -l < branches)" shares | cmp - branches
+test "$(sed -n '/^Largest share/,$p' shares | grep -c ' C[0-9]*  *0\.00[0-9]$')" -eq 376
+
 # One ring has no limit, and nor has its row in the table.
 { carbons 602; echo "bonds $(seq -s - 1 602)-1"; } | "$PROGRAM" --plain --rings 602 > rim
 grep -q ' 602  +0.003  not aromatic  C1-C2-.*-C601-C602$' rim
@@ -51,3 +56,8 @@ for stride in 1 7 23; do
   test "$(grep -c '5  +0.008  not aromatic' ball)" -eq 12
   test "$(grep -c '6  +0.077  aromatic' ball)" -eq 20
 done
+
+# Its highest occupied level has five orbitals, which together favor no atom.
+{ carbons 60; echo "$bonds"; } | "$PROGRAM" --frontier > ball
+grep -q '^Largest share of the highest occupied orbital: all alike$' ball
+test "$(grep -c '^     1  C[0-9]*  *0\.017$' ball)" -eq 60
