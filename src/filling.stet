@@ -121,6 +121,22 @@ pub fn Filling.levels(self) -> List<Level> {
 
 // The highest level that holds an electron, or none if there are no electrons.
 pub fn Filling.highest_occupied(self) -> Level? {
+  claim (result is none) == @electrons.all(count => count == 0)
+  claim if result is some(level) {
+    level.end <= @electrons.size
+      and (any at in level.start..level.end { @electrons[at] > 0 })
+      and (every at in level.end..@electrons.size { @electrons[at] == 0 })
+  }
+
+  // It's one whole level: the energy steps up at each of its ends, and nowhere within it.
+  claim if result is some(level) {
+    every step in 1..@depths.size {
+      if level.start <= step <= level.end {
+        (@depths[step - 1] - @depths[step] > 1000) == (step == level.start or step == level.end)
+      }
+    }
+  }
+
   level_around(@depths, try @electrons.find_last_where(count => count > 0))
 }
 

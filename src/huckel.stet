@@ -76,6 +76,10 @@ pub fn solve(molecule: Molecule, take matrix: Matrix) -> Solution {
   claim result.filling.electrons.size == molecule.atoms.size
   claim result.filling.electrons.sum()
     == molecule.atoms.sum(atom => atom.electrons) - molecule.charge
+  claim (result.frontier_shares is none) == (molecule.electrons == 0)
+  claim if result.frontier_shares is some(shares) {
+    shares.size == molecule.atoms.size and every share in shares { not (share < 0.0) }
+  }
 
   // Rounding errors depend on the order of the arithmetic, and charges that oscillate magnify them.
   // The standard order makes them the same however the molecule was listed.
@@ -92,10 +96,20 @@ pub fn solve(molecule: Molecule, take matrix: Matrix) -> Solution {
 // The square of each atom's coefficient. If the level has several orbitals, any mix of them is as
 // good as the ones that we found, and only their mean is the same for every mix.
 fn shares_of(orbitals: [Eigenpair], level: Level) -> List<F64> {
-  List.filled_by(orbitals.size, atom => {
-    orbitals[level.start..level.end].sum(orbital => orbital.vector[atom] * orbital.vector[atom])
-      / F64(level.size())
-  })
+  claim result.size == orbitals.size and every share in result { not (share < 0.0) }
+
+  var shares = List.filled(orbitals.size, 0.0)
+  for orbital in orbitals[level.start..level.end] {
+    invariant every share in shares { not (share < 0.0) }
+
+    for at, weight in orbital.vector {
+      invariant every share in shares { not (share < 0.0) }
+
+      shares[at] += weight * weight / F64(level.size())
+    }
+  }
+
+  shares
 }
 
 fn density_of(molecule: Molecule, orbitals: [Eigenpair], filled: Filling) -> Density {

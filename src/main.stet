@@ -77,6 +77,10 @@ fn run(options: Options) -> u8 {
     options.plain or last settling.settle returned :settled(_, _)
   }
 
+  claim before sites.rank_shares(_) {
+    options.frontier and (options.plain or last settling.settle returned :settled(_, _))
+  }
+
   claim if succeeds {
     if options.plain or last settling.settle returned :settled(_, _) {
       result == 0

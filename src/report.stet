@@ -37,12 +37,35 @@ pub fn repeated(
   frontier: Bool = false,
 ) -> Text {
   claim if outcome is :unsettled(_, _) { sites.rank never called }
+  claim if outcome is :unsettled(_, _) { sites.rank_shares never called }
   claim if outcome is :unsettled(_, _) { unsettled_charges returned _ }
 
   heading(name, molecule) + match outcome {
     :settled(solution, rounds) => "Settled after {rounds.with_noun("round", "rounds")}.\n\n"
       + results(molecule, solution, rings_up_to, frontier)
     :unsettled(swings, rounds) => unsettled_charges(molecule, swings, rounds)
+  }
+}
+
+// Asking for the shares only adds their section at the end, and adds nothing if it's unsettled.
+pub proof fn frontier_only_adds(
+  name: Str,
+  molecule: Molecule,
+  solution: Solution,
+  outcome: Outcome,
+  rings_up_to: RingSize?,
+) {
+  claim if plain(name, molecule, solution, rings_up_to, false) returns usual
+      and plain(name, molecule, solution, rings_up_to, true) returns longer {
+    longer == usual + "\n" + ranked_shares(molecule, solution.frontier_shares)
+  }
+
+  claim if repeated(name, molecule, outcome, rings_up_to, false) returns usual
+      and repeated(name, molecule, outcome, rings_up_to, true) returns longer {
+    match outcome {
+      :settled(found, _) => longer == usual + "\n" + ranked_shares(molecule, found.frontier_shares)
+      :unsettled(_, _) => longer == usual
+    }
   }
 }
 
