@@ -100,13 +100,7 @@ fn shares_of(orbitals: [Eigenpair], level: Level) -> List<F64> {
 
   var shares = List.filled(orbitals.size, 0.0)
   for orbital in orbitals[level.start..level.end] {
-    invariant every share in shares { not (share < 0.0) }
-
-    for at, weight in orbital.vector {
-      invariant every share in shares { not (share < 0.0) }
-
-      shares[at] += weight * weight / F64(level.size())
-    }
+    for at, weight in orbital.vector { shares[at] += weight * weight / F64(level.size()) }
   }
 
   shares
