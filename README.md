@@ -70,6 +70,26 @@ Each ring alone (in |β|; rings affect each other, so these needn't add up)
 
 To compare molecules of different sizes, use the energy for each π electron. If more than 100 rings qualify, the table gives way to a line that asks for a smaller N. With several rings and more than 60 atoms, neither section is worked out.
 
+## Where the highest electrons sit
+
+`--frontier` ends the report with each atom's share of the highest orbital that holds an electron. A share is the square of the atom's coefficient in that orbital, so the shares add up to 1 before they're rounded.
+
+    tmp/huckel examples/pyrrole.txt --frontier
+
+```
+Largest share of the highest occupied orbital: C2, C5
+  rank  atom  share
+     1  C2    0.348
+     1  C5    0.348
+     3  C3    0.152
+     3  C4    0.152
+     5  N1    0.000
+```
+
+That shows why pyrrole reacts at C2, though C3 has the more negative charge, and why naphthalene reacts next to its shared bond, though its charges are all alike. **The shares are a guide to where a molecule reacts, and can miss:** with feedback they put indole's C2 first, though it reacts at C3.
+
+The orbital is the one in the level diagram, so it follows `--plain` and `--charge`, and it may hold one electron or two. If its level has several orbitals, as benzene's does, no one of them is the highest, so a share is the mean over them all. An unsettled report has no diagram, and so no shares.
+
 ## Listing a molecule
 
     name Pyrrole         # optional
@@ -138,10 +158,17 @@ Whether the matrix, its orbitals and the charges from them are worked out correc
 
 Printing that list, the order of its rows and the two lines that can take its place are only tested. So are the levels themselves, and the energies and verdicts that come from them.
 
+**Proved** of `--frontier`:
+- The level that's picked as the highest occupied one holds an electron, has none above it, and has all the orbitals of its energy and no others.
+- There's a share for each atom, unless there are no π electrons, and no share is negative before it's rounded.
+- The text of a report with the shares is the one without them, then a blank line and their section. An unsettled report is the same either way, and ranks no shares. Once a report is written, the exit code depends only on `--plain` and whether the run settled.
+
+That the shares are the squares of that level's coefficients, and add up to 1, is only tested. So are their table, and that the command as a whole prints the rest alike with and without the option.
+
 **Checked on every run:** that the solver's energies are finite and in order, and that it converged. If not, the program stops with no report.
 
 **Only tested:**
-- The levels, charges, π electrons, bond orders, lengths and ranks, as they're printed, against a separate, slow version on random molecules and on every kind of atom. That version takes its parameters from the table above, which the program's own table has to match. Nothing checks that table against the papers.
+- The levels, charges, π electrons, bond orders, lengths, shares and ranks, as they're printed, against a separate, slow version on random molecules and on every kind of atom. That version takes its parameters from the table above, which the program's own table has to match. Nothing checks that table against the papers.
 - The same numerics against textbook values, and the resonance energy against published ones.
 - The resonance energy, its share for each electron, and each ring's effect and verdict, as they're printed, against a slow version that writes out every term of the determinant, on random molecules of up to 12 atoms. That renumbering the atoms changes none of them.
 - The ranges in an unsettled report, against the slow version for up to 20 rounds, and in one whole report of 1,000.

@@ -65,6 +65,14 @@ test "pyrrole's report is the one that README.md shows" with scenarios {
   })
 }
 
+test "so are pyrrole's shares" with scenarios {
+  shown = model.readme.utf8_lossy()
+      .split_text("```\n")
+      .first_where(block => block.starts_with("Largest"))
+    else panic("README.md has no shares")
+  expect_frontier("", "atoms N: C C C C\nbonds 1-2-3-4-5-1", shown.trim_end())
+}
+
 test "the ends of the allyl anion are its richest sites" with scenarios {
   expected = """
     Most electron-rich sites: C1, C3
