@@ -132,42 +132,48 @@ There's no limit on the size of a molecule, but time grows with the cube of the 
 
 ## What's proved, and what's tested
 
+The proofs are about how the electrons are placed, and what the program does with its results. They start from the molecule as it was read, and stop before anything is drawn or printed. **No energy, charge, bond order or share is proved to be right.** Those are only tested, and so are reading the file, each kind of atom's numbers, and the report's text.
+
 **Proved** of the filling, for whatever energies the solver finds:
-- The electrons placed total exactly what the atoms and the charge supply, in one orbital for each atom.
-- No orbital holds more than two electrons, and placing them never stops the program for lack of room.
+- There's one orbital for each atom, and the electrons placed total exactly what the atoms and the charge supply.
+- No orbital holds more than two electrons, and there's always room for them all.
 - Of two orbitals of equal energy, one is never paired while the other is empty. Energies are equal if they're within a millionth of β, or are joined by a chain of such energies.
 - No electron is placed above a lower level that has room.
 
-These proofs start from energies that have been rounded to billionths of β, and stop at the electrons that are placed. That rounding, the drawing and how many electrons each kind of atom brings are only tested.
+The energies are first rounded to billionths of β, and that step is only tested.
 
 **Proved** of the molecule:
-- It's accepted just when it has an atom, each bond joins two different atoms that exist, no bond is repeated in either direction, no atom has more bonds than its kind allows, it's in one piece, and its charge leaves from no electrons to two for each atom.
-- The atoms, bonds and charge that were read are the ones that are solved, apart from `--charge`, and a molecule that's refused gets no report.
-
-These start from what was read. Reading the text, each kind's limit and the reason that a refusal gives are only tested.
+- It's accepted if all of these hold, and refused if any doesn't:
+  - It has at least one atom, and is in one piece.
+  - Each bond joins two different atoms that exist, and is listed just once.
+  - No atom has more bonds than its kind allows.
+  - Its charge leaves between no electrons and two for each atom.
+- The solver is given the atoms, bonds and charge that were read, or the charge from `--charge`.
+- A molecule that's refused gets no report.
 
 **Proved** of settling:
-- An unsettled run never ranks the sites, and exits with 3 once its report is written.
-- A run only counts as settled if its levels, charges and bond orders all come from one matrix, which was built on charges and bond orders that are each within 10⁻⁹ of those. The loop gets there by checking this in every round, and what's proved is that nothing gets past that check.
+- An unsettled run never ranks the sites or the shares.
+- A run only counts as settled if its charges and bond orders are each within 10⁻⁹ of the ones that its matrix was built from. Its levels come from that same matrix. The program checks the agreement in every round, and what's proved is that no run gets past without it.
+- Once a report is written, the exit code is 3 if the run was unsettled, and 0 otherwise.
 
-Whether the matrix, its orbitals and the charges from them are worked out correctly is only tested. So is the report's text, including that it says "Settled" only for a settled run, and shows that run's numbers. So is that ordinary molecules do settle, and that the oscillating ones in the tests don't.
+It's only tested that the report says "Settled" just for a settled run, and shows that run's numbers. It's also only tested that ordinary molecules do settle, and that the oscillating ones in the tests don't.
 
 **Proved** of the rings:
-- A table is made from a list that has every ring within the size exactly once, and nothing else. There, a ring is a closed path along the molecule's bonds through three or more different atoms, written from its lowest atom toward the lower neighbor.
-- Both sets of levels in each comparison hold exactly the molecule's electrons, at most two in an orbital. That there's one orbital for each atom is checked on every run.
+- The list behind a table has every ring within the size exactly once, and nothing else.
+- Both sets of levels behind a resonance energy or a ring's effect hold exactly the molecule's electrons, at most two in an orbital. That each set has one orbital for each atom is checked on every run.
 
-Printing that list, the order of its rows and the two lines that can take its place are only tested. So are the levels themselves, and the energies and verdicts that come from them.
+It's only tested that the size is the one given to `--rings`, and that a table is left out only when there are no rings, too many rings or too many atoms.
 
 **Proved** of `--frontier`:
-- The level that's picked as the highest occupied one holds an electron, has none above it, and has all the orbitals of its energy and no others.
+- The search for the highest occupied level finds the highest one that holds an electron, with all its orbitals and no others.
 - There's a share for each atom, unless there are no π electrons, and no share is negative before it's rounded.
-- The text of a report with the shares is the one without them, then a blank line and their section. An unsettled report is the same either way, and ranks no shares. Once a report is written, the exit code depends only on `--plain` and whether the run settled.
+- Given the same results, the option only adds a blank line and its section to the end of the report. It adds nothing to an unsettled one.
 
-That the shares are the squares of that level's coefficients, and add up to 1, is only tested. So are their table, and that the command as a whole prints the rest alike with and without the option.
+It's only tested that the shares come from that level, that they add up to 1, and that the option doesn't change the results themselves.
 
 **Checked on every run:** that the solver's energies are finite and in order, and that it converged. If not, the program stops with no report.
 
-**Only tested:**
+**What the tests check:**
 - The levels, charges, π electrons, bond orders, lengths, shares and ranks, as they're printed, against a separate, slow version on random molecules and on every kind of atom. That version takes its parameters from the table above, which the program's own table has to match. Nothing checks that table against the papers.
 - The same numerics against textbook values, and the resonance energy against published ones.
 - The resonance energy, its share for each electron, and each ring's effect and verdict, as they're printed, against a slow version that writes out every term of the determinant, on random molecules of up to 12 atoms. That renumbering the atoms changes none of them.
