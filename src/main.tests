@@ -560,3 +560,83 @@ test "every example settles, but for the one that shows oscillation" with scenar
     }
   })
 }
+
+test "carbon dioxide comes out as a radical, with a warning" with scenarios {
+  input = "name Carbon dioxide\natoms O C O\nbonds 1-2-3"
+  expected = """
+    Carbon dioxide: 3 atoms, 2 bonds, charge 0, 3 π electrons
+    An odd count of π electrons makes this a radical. If you didn't mean one, check the listing:
+      The charge only counts π electrons, so phenoxide has O, not O:, and pyridinium N:, not N.
+      Two double bonds on one atom, as in carbon dioxide, are beyond this method.
+    Plain Hückel: charges and bond lengths aren't fed back.
+
+    Energy levels (β is negative, so lower is more stable)
+      α - 1.091β  ────  lowest empty
+      α + 0.970β  ─↑──  partly filled
+      α + 2.061β  ─↑↓─  highest full
+      The electrons' energies add up to 3α + 5.091β.
+      Open shell, with 1 unpaired electron.
+
+    Bond strengths (0 is a single bond, and 1 a double bond)
+      bond   π order   length
+      O1-C2    0.673  1.289 Å  █████████████
+      C2-O3    0.673  1.289 Å  █████████████
+
+    Most electron-rich sites: O1, O3
+      rank  atom  charge  π electrons
+         1  O1    -0.154        1.154
+         1  O3    -0.154        1.154
+         3  C2    +0.308        0.692
+
+    """
+
+  with_tool(() => {
+    expect run_command("--plain", input: input) == CommandResult { stdout: expected }
+  })
+}
+
+test "an unsettled report warns of a radical too" with scenarios {
+  input = "name Pyridine less an electron\natoms N C C C C C\nbonds 1-2-3-4-5-6-1\ncharge 1"
+  expected = """
+    Pyridine less an electron: 6 atoms, 6 bonds, charge +1, 5 π electrons
+    An odd count of π electrons makes this a radical. If you didn't mean one, check the listing:
+      The charge only counts π electrons, so phenoxide has O, not O:, and pyridinium N:, not N.
+      Two double bonds on one atom, as in carbon dioxide, are beyond this method.
+    Unsettled after 1 round: the charges and bond lengths still disagree with the orbitals,
+    so no sites are ranked.
+
+    How the charges moved in the later half of the rounds
+      atom    from      to
+      N1    +0.056  +0.056
+      C2    +0.200  +0.200
+      C3    +0.224  +0.224
+      C4    +0.096  +0.096
+      C5    +0.224  +0.224
+      C6    +0.200  +0.200
+
+    Wide swings mean that the charges oscillate. If they're narrow, try more --rounds.
+    --plain shows the levels without any feedback.
+
+    """
+
+  with_tool(() => {
+    expect run_command("--rounds 1 --frontier", input: input)
+      == CommandResult { exit_code: 3, stdout: expected }
+  })
+}
+
+test "the warning follows the count of electrons, wherever the charge is given" with scenarios {
+  (options, input, is_radical) = each(
+    ("", "atoms O: C C C C C C\nbonds 1-2-3-4-5-6-7-2\ncharge -1", true),
+    ("--charge 0", "atoms O: C C C C C C\nbonds 1-2-3-4-5-6-7-2\ncharge -1", false),
+    ("--frontier", "atoms C C C\nbonds 1-2-3", true),
+    ("--frontier --plain --charge -1", "atoms C C C C\nbonds 1-2-3-4", true),
+    ("--plain --rings 6", "atoms {"C ".repeat(61)}\nbonds 6-{path(61)}-56", true),
+    ("", "atoms C C C C\nbonds 1-2-3-4-1", false),  // Two unpaired electrons are an even count.
+  )
+
+  with_tool(() => {
+    expect run_command(options, input: input).stdout.lines()[1].starts_with("An odd count")
+      == is_radical
+  })
+}
