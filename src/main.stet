@@ -72,6 +72,12 @@ fn run(options: Options) -> u8 {
   // Nothing is printed for a molecule that's refused.
   claim before print(_) { Molecule.new returned _ }
 
+  // No radical is reported without a warning.
+  claim before print(text) {
+    last Molecule.new returned checked
+      and if checked.electrons % 2 == 1 { text.contains("An odd count of π electrons") }
+  }
+
   // With feedback, sites are only ranked, and the exit code is only 0, if the run settled.
   claim before sites.rank(_, _) {
     options.plain or last settling.settle returned :settled(_, _)

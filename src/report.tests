@@ -1,4 +1,4 @@
-// Checks each number of a report, as it's printed, against the model.
+// Checks each number and warning of a report, as it's printed, against the model.
 import ./model { Round }
 import ./printed
 import ./ring_model
@@ -220,4 +220,30 @@ test "a table shows the rings and effects that the model finds" (seed: u64, size
   expect are_near(rows.map(row => row.effect), effects, rounding)
   expect rows.map(row => row.verdict) == effects.map(wanted_verdict)
   expect report.contains("\n  No ring has {max_size} atoms or fewer.\n") == wanted.is_empty()
+}
+
+// The molecule's reports, as it's listed and once it's renumbered: plain, with feedback, and with
+// too few rounds for most molecules to settle.
+fn every_report(molecule: Molecule, seed: u64) -> List<Text> {
+  [molecule, samples.renumbered(molecule, seed).0].flat_map(listed => [
+    plain("M", listed, huckel.solve_plain(listed)),
+    plain("M", listed, huckel.solve_plain(listed), 12, true),
+    repeated("M", listed, settling.settle(listed, 200), none, true),
+    repeated("M", listed, settling.settle(listed, 1), 6),
+  ])
+}
+
+test "a report warns of a radical just when its electrons can't all pair up" (seed: u64) {
+  warning = """
+    An odd count of π electrons makes this a radical. If you didn't mean one, check the listing:
+      The charge only counts π electrons, so phenoxide has O, not O:, and pyridinium N:, not N.
+      Two double bonds on one atom, as in carbon dioxide, are beyond this method.
+    """
+
+  molecule = samples.random_molecule(seed)
+  is_radical = model.plain(molecule).electrons.count(count => count == 1) % 2 == 1
+  for report in every_report(molecule, seed) {
+    expect (report.lines()[1..4].join("\n") == warning) == is_radical
+    expect warning.lines().all(line => report.count(line) == if is_radical { 1 } else { 0 })
+  }
 }
