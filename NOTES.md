@@ -24,7 +24,8 @@
 - An unsettled report shows only the range that each atom's charge moved in, even if only the bonds are drifting. It has no levels, bonds, ring stability, table of rings or shares.
 - A symmetric molecule never distorts: atoms and bonds that are alike by symmetry stay alike.
 - A molecule that can't lie flat is solved as if it did, with no warning in the report.
-- Each atom has one π orbital, so the second pair of π electrons in a triple bond, or in two double bonds on one atom, is left out with no warning in the report.
+- Each atom has one π orbital, so the second pair of π electrons in a triple bond, or in two double bonds on one atom, is left out. The report only warns if that leaves an odd count.
+- An odd count of π electrons is solved as it's listed. Three lines straight after the report's first say that it's a radical and what to check, whether the report is plain, settled or unsettled.
 - A molecule in separate pieces is refused, since the method would move electrons between them. It needn't contain carbon.
 - A `#` between two digits doesn't start a comment, so a triple bond written as `6#1` is refused.
 - Each of Unicode's line breaks ends a line, including a carriage return alone, a vertical tab, a form feed and a word processor's line separator.

@@ -97,7 +97,7 @@ The orbital is the one in the level diagram, so it follows `--plain` and `--char
     bonds 1-2-3-4-5-1    # chains of atoms, with spaces between chains
     charge 0             # optional
 
-List only the atoms that share π electrons, so no hydrogens, and list a double bond just once. `atoms` and `bonds` may take several lines. A colon marks an atom that brings a lone pair. Pyridinium's nitrogen is `N:` with `charge 1`.
+List only the atoms that share π electrons, so no hydrogens, and list a double bond just once. `atoms` and `bonds` may take several lines. A colon marks an atom that brings a lone pair.
 
 | Atom | As in | Electrons | Most bonds | h | k | Radius (Å) |
 |-|-|-|-|-|-|-|
@@ -112,6 +112,17 @@ List only the atoms that share π electrons, so no hydrogens, and list a double 
 | `F` | fluorobenzene | 2 | 1 | 2.71 | 0.52 | 0.64 |
 | `Cl` | chlorobenzene | 2 | 1 | 1.48 | 0.62 | 0.99 |
 
+**The charge only adds or removes π electrons,** and never a hydrogen ion. So an atom that loses a hydrogen ion loses its colon, and one that gains a hydrogen ion gains a colon:
+
+| Ion | `atoms` | `bonds` | `charge` | π electrons |
+|-|-|-|-|-|
+| Phenoxide | `O C C C C C C` | `1-2-3-4-5-6-7-2` | `-1` | 8 |
+| Pyrrole's anion | `N C C C C` | `1-2-3-4-5-1` | `-1` | 6 |
+| A carboxylate | `O C O` | `1-2-3` | `-1` | 4 |
+| Pyridinium | `N: C C C C C` | `1-2-3-4-5-6-1` | `1` | 6 |
+
+Phenol's `O:` with `charge -1` is another species, a radical with 9 π electrons. Any odd count is solved as it's listed, with a warning after the report's first line. **A slip that leaves an even count, such as a nitrile's triple bond, gets no warning.**
+
 ## The method
 
 - An atom with π charge q has the energy α + (h + 1.4 q)β.
@@ -125,14 +136,14 @@ It's a teaching model, good for trends. To compare total energies, use `--plain`
 
 The report doesn't warn of these, so keep them in mind:
 - **Flatness is taken on trust.** Cyclooctatetraene is really a tub, but it's solved as a flat ring and called antiaromatic.
-- **A triple bond's second pair of π electrons is left out,** since each atom has one π orbital. Benzonitrile's C-N bond comes out at 1.28 Å, where the real one is 1.16. The same goes for two double bonds on one atom.
+- **A triple bond's second pair of π electrons is left out,** since each atom has one π orbital. Benzonitrile's C-N bond comes out at 1.28 Å, where the real one is 1.16. The same goes for two double bonds on one atom, which only get the warning about a radical if they leave an odd count, as in carbon dioxide.
 - **A symmetric molecule never distorts.** Cyclobutadiene stays a square with two unpaired electrons, though the real one is a rectangle.
 
 There's no limit on the size of a molecule, but time grows with the cube of the atoms and memory with the square. A chain of 200 atoms settles in under a second, and one of 1,400 in about a minute. Buckminsterfullerene with `--rings 6` takes under a second, and a long table for a tangle of 60 atoms about five.
 
 ## What's proved, and what's tested
 
-The proofs are about how the electrons are placed, and what the program does with its results. They start from the molecule as it was read, and stop before anything is drawn or printed. **No energy, charge, bond order or share is proved to be right.** Those are only tested, and so are reading the file, each kind of atom's numbers, and the report's text.
+The proofs are about how the electrons are placed, and what the program does with its results. They start from the molecule as it was read, and say very little of what's drawn or printed. **No energy, charge, bond order or share is proved to be right.** Those are only tested, and so are reading the file, each kind of atom's numbers, and nearly all of the report's text.
 
 **Proved** of the filling, for whatever energies the solver finds:
 - There's one orbital for each atom, and the electrons placed total exactly what the atoms and the charge supply.
@@ -170,6 +181,8 @@ It's only tested that the size is the one given to `--rings`, and that a table i
 - Given the same results, the option only adds a blank line and its section to the end of the report. It adds nothing to an unsettled one.
 
 It's only tested that the shares come from that level, that they add up to 1, and that the option doesn't change the results themselves.
+
+**Proved** of the warnings: every report on an odd count of π electrons has the words "An odd count of π electrons". The rest of that warning, its place, and that an even count doesn't get it are only tested.
 
 **Checked on every run:** that the solver's energies are finite and in order, and that it converged. If not, the program stops with no report.
 

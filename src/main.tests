@@ -101,6 +101,9 @@ test "oscillating charges are reported as unsettled, with no sites ranked" with 
   hopping = "atoms C C C C C C\nbonds 1-2-3-4-5 2-6\ncharge 1"
   expected = """
     Molecule: 6 atoms, 5 bonds, charge +1, 5 π electrons
+    An odd count of π electrons makes this a radical. If you didn't mean one, check the listing:
+      The charge only counts π electrons, so phenoxide has O, not O:, and pyridinium N:, not N.
+      Two double bonds on one atom, as in carbon dioxide, are beyond this method.
     Unsettled after 1,000 rounds: the charges and bond lengths still disagree with the orbitals,
     so no sites are ranked.
 
@@ -638,5 +641,19 @@ test "the warning follows the count of electrons, wherever the charge is given" 
   with_tool(() => {
     expect run_command(options, input: input).stdout.lines()[1].starts_with("An odd count")
       == is_radical
+  })
+}
+
+test "the ions that README.md lists have all their electrons paired" with scenarios {
+  (ion, electrons) =
+    each(("Phenoxide", 8), ("Pyrrole's anion", 6), ("A carboxylate", 4), ("Pyridinium", 6))
+  row = model.readme.utf8_lossy().lines().first_where(line => line.starts_with("| {ion} |"))
+    else panic("README.md lacks {ion}")
+  [_, _, atoms, bonds, charge, count, _] =
+    row.replace("`", "").split('|').map(cell => "{cell.trim()}") else panic("not an ion's row")
+  expect count.to_int() == electrons
+  with_tool(() => {
+    shown = run_command("", input: "atoms {atoms}\nbonds {bonds}\ncharge {charge}").stdout
+    expect shown.contains(", {electrons} π electrons\nSettled") and shown.contains("Closed shell")
   })
 }

@@ -88,6 +88,13 @@ fn joined(sections: [Text]) -> Text {
   sections.filter(section => not section.is_empty()).join("\n")
 }
 
+const radical_warning = """
+  An odd count of π electrons makes this a radical. If you didn't mean one, check the listing:
+    The charge only counts π electrons, so phenoxide has O, not O:, and pyridinium N:, not N.
+    Two double bonds on one atom, as in carbon dioxide, are beyond this method.
+
+  """
+
 fn heading(name: Str, molecule: Molecule) -> Text {
   facts = [
     molecule.atoms.size.with_noun("atom", "atoms"),
@@ -96,7 +103,8 @@ fn heading(name: Str, molecule: Molecule) -> Text {
     molecule.electrons.with_noun("π electron", "π electrons"),
   ]
 
-  "{printf.replace_control_chars(name)}: {facts.join(", ")}\n"
+  first_line = "{printf.replace_control_chars(name)}: {facts.join(", ")}\n"
+  if molecule.electrons % 2 == 1 { first_line + radical_warning } else { first_line }
 }
 
 fn indented_table(rows: [List<Text>], alignments: [unicode.Align]) -> Text {
