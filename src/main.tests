@@ -657,3 +657,145 @@ test "the ions that README.md lists have all their electrons paired" with scenar
     expect shown.contains(", {electrons} π electrons\nSettled") and shown.contains("Closed shell")
   })
 }
+
+test "phenol with an extra electron is a radical, whose total can't be compared" with scenarios {
+  input =
+    "name Phenol with an extra electron\natoms O: C C C C C C\nbonds 1-2-3-4-5-6-7-2\ncharge -1"
+  expected = """
+    Phenol with an extra electron: 7 atoms, 7 bonds, charge -1, 9 π electrons
+    An odd count of π electrons makes this a radical. If you didn't mean one, check the listing:
+      The charge only counts π electrons, so phenoxide has O, not O:, and pyridinium N:, not N.
+      Two double bonds on one atom, as in carbon dioxide, are beyond this method.
+    Settled after 38 rounds.
+
+    Energy levels (β is negative, so lower is more stable)
+      α - 2.154β  ────
+      α - 1.248β  ────  lowest empty
+      α - 1.165β  ─↑──  partly filled
+      α + 0.543β  ─↑↓─  highest full
+      α + 0.829β  ─↑↓─
+      α + 1.610β  ─↑↓─
+      α + 2.276β  ─↑↓─
+      The electrons' energies add up to 9α + 9.350β.
+      With feedback, that sum can't be compared between molecules or charges: use --plain.
+      Open shell, with 1 unpaired electron.
+
+    Ring stability (plain Hückel, against the same bonds with no ring effect)
+      Resonance energy -0.187|β|: the ring makes it less stable (antiaromatic).
+      That is -0.021|β| for each π electron.
+
+    Bond strengths (0 is a single bond, and 1 a double bond)
+      bond   π order   length
+      O1-C2    0.125  1.388 Å  ███
+      C2-C3    0.671  1.396 Å  █████████████
+      C3-C4    0.394  1.446 Å  ████████
+      C4-C5    0.675  1.395 Å  ██████████████
+      C5-C6    0.675  1.395 Å  ██████████████
+      C6-C7    0.394  1.446 Å  ████████
+      C7-C2    0.671  1.396 Å  █████████████
+
+    Most electron-rich sites: C3, C7
+      rank  atom  charge  π electrons
+         1  C3    -0.226        1.226
+         1  C7    -0.226        1.226
+         3  C4    -0.219        1.219
+         3  C6    -0.219        1.219
+         5  C5    -0.070        1.070
+         6  C2    -0.057        1.057
+         7  O1    +0.017        1.983
+
+    """
+
+  with_tool(() => {
+    expect run_command("", input: input) == CommandResult { stdout: expected }
+  })
+}
+
+test "phenoxide is aromatic, and its total can't be compared either" with scenarios {
+  input = "name Phenoxide\natoms O C C C C C C\nbonds 1-2-3-4-5-6-7-2\ncharge -1"
+  expected = """
+    Phenoxide: 7 atoms, 7 bonds, charge -1, 8 π electrons
+    Settled after 32 rounds.
+
+    Energy levels (β is negative, so lower is more stable)
+      α - 2.129β  ────
+      α - 1.278β  ────
+      α - 1.124β  ────  lowest empty
+      α - 0.008β  ─↑↓─  highest full
+      α + 0.928β  ─↑↓─
+      α + 1.200β  ─↑↓─
+      α + 1.981β  ─↑↓─
+      The electrons' energies add up to 8α + 8.203β.
+      With feedback, that sum can't be compared between molecules or charges: use --plain.
+      Closed shell, with a gap of 1.116|β| to the lowest empty level.
+
+    Ring stability (plain Hückel, against the same bonds with no ring effect)
+      Resonance energy +0.235|β|: the ring makes it more stable (aromatic).
+      That is +0.029|β| for each π electron.
+
+    Bond strengths (0 is a single bond, and 1 a double bond)
+      bond   π order   length
+      O1-C2    0.611  1.300 Å  ████████████
+      C2-C3    0.529  1.422 Å  ███████████
+      C3-C4    0.709  1.389 Å  ██████████████
+      C4-C5    0.634  1.403 Å  █████████████
+      C5-C6    0.634  1.403 Å  █████████████
+      C6-C7    0.709  1.389 Å  ██████████████
+      C7-C2    0.529  1.422 Å  ███████████
+
+    Most electron-rich sites: O1
+      rank  atom  charge  π electrons
+         1  O1    -0.604        1.604
+         2  C5    -0.106        1.106
+         3  C3    -0.103        1.103
+         3  C7    -0.103        1.103
+         5  C4    -0.036        1.036
+         5  C6    -0.036        1.036
+         7  C2    -0.009        1.009
+
+    Largest share of the highest occupied orbital: O1
+      rank  atom  share
+         1  O1    0.506
+         2  C5    0.172
+         3  C3    0.156
+         3  C7    0.156
+         5  C2    0.008
+         6  C4    0.001
+         6  C6    0.001
+
+    """
+
+  with_tool(() => {
+    expect run_command("--frontier", input: input) == CommandResult { stdout: expected }
+  })
+}
+
+test "the allyl ions' totals differ only with feedback, which says so" with scenarios {
+  (charge, alphas, betas) = each((1, "2α", "3.710β"), (-1, "4α", "0.910β"))
+  allyl = "atoms C C C\nbonds 1-2-3\ncharge {charge}"
+  with_tool(() => {
+    expect run_command("--plain", input: allyl).stdout
+      .contains("{alphas} + 2.828β.\n  Closed shell")
+    expect run_command("", input: allyl).stdout.contains(
+      "{alphas} + {betas}.\n  With feedback, that sum can't be compared between molecules or "
+        + "charges: use --plain.\n  Closed shell"
+    )
+  })
+}
+
+test "a total with feedback has its warning, whatever the options and the shell" with scenarios {
+  (options, atoms, bonds, total) = each(
+    ("", "C C C C C C C C C C", "1-2-3-4-5-6-7-8-9-10-1 5-10", "10α + 13.473β"),
+    ("--charge -1 --rings 9", "C C C C N C C C C", "5-1-2-3-4-6-7-8-9-5 3-9", "10α + 10.928β"),
+    ("--frontier", "C C C", "1-2-3", "3α + 2.895β"),
+    ("--frontier --rings 7", "C C C C C C C C C C", "1-2-3-4-5-6-7-8-9-10-1 4-10", "10α + 12.938β"),
+    ("--frontier", "N: C C C C C C C C", "1-2-3-4-5-6-7-8-9-1 4-9", "10α + 13.925β"),
+    ("--frontier --charge -2", "C C", "1-2", "4α - 5.600β"),
+    ("--frontier --charge 2", "C C", "1-2", "0α + 0.000β"),
+  )
+
+  with_tool(() => {
+    expect run_command(options, input: "atoms {atoms}\nbonds {bonds}").stdout
+      .contains("add up to {total}.\n  With feedback, that sum can't be compared")
+  })
+}
