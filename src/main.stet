@@ -78,6 +78,11 @@ fn run(options: Options) -> u8 {
       and if checked.electrons % 2 == 1 { text.contains("An odd count of π electrons") }
   }
 
+  // Nor is a total energy that was found with feedback.
+  claim before print(text) {
+    if last settling.settle returned :settled(_, _) { text.contains("that sum can't be compared") }
+  }
+
   // With feedback, sites are only ranked, and the exit code is only 0, if the run settled.
   claim before sites.rank(_, _) {
     options.plain or last settling.settle returned :settled(_, _)

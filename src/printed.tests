@@ -39,6 +39,12 @@ pub fn total_energy(report: Str) -> F64 {
   betas(report.lines().first_where(line => line.contains("add up to")) else panic("no total"))
 }
 
+// The line after the first one that starts with `start`.
+pub fn line_after(report: Str, start: Str) -> Str? {
+  lines = report.lines()
+  lines.get(1 + try lines.find_where(line => line.starts_with(start)))
+}
+
 pub fn gap(report: Str) -> F64 {
   (_, some(rest)) = report.cut_text("with a gap of ") else panic("no gap")
   number(rest.cut_text("|β|").0)

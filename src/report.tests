@@ -247,3 +247,16 @@ test "a report warns of a radical just when its electrons can't all pair up" (se
     expect warning.lines().all(line => report.count(line) == if is_radical { 1 } else { 0 })
   }
 }
+
+test "a total is either the textbook's, or says that it can't be compared" (seed: u64) {
+  warning = "  With feedback, that sum can't be compared between molecules or charges: use --plain."
+  molecule = samples.random_molecule(seed)
+  for report in every_report(molecule, seed) {
+    is_settled = report.contains("\nSettled after ")
+    expect report.count(warning) == if is_settled { 1 } else { 0 }
+
+    next_line = printed.line_after(report, "  The electrons' energies add up to ") else continue
+    expect (next_line == warning) == is_settled
+    if not is_settled { expect_levels(report, molecule, model.plain(molecule)) }
+  }
+}
