@@ -32,6 +32,7 @@
 - A charge is refused if it would leave fewer than no electrons, or more than two for each atom.
 - A partly filled level's electrons are shared evenly among its orbitals when charges and bond orders are worked out. The diagram shows whole electrons.
 - Orbitals are one level if each is within a millionth of β of the next. The diagram adds decimal places when it needs them to tell two levels apart, or to reach the first digit of a closed shell's gap.
+- In a settled report with feedback, the line after the total energy says that it can't be compared, even if there are no π electrons.
 - Sites that tie to three places share a rank, and are listed in the order of their atoms. Every atom is listed.
 - `--frontier` ends the report with each atom's share of the highest orbital in the diagram that holds an electron, whether one or two. A share is the square of the atom's coefficient. The largest comes first, and ties are treated as they are among the sites. The heading names the atoms of rank 1, or says "all alike" if that's every atom. With no π electrons, the section is one line that says so.
 - The resonance energy is how much deeper the electrons lie in the plain levels than in the roots of the matching polynomial. A ring's effect is how much deeper they lie once the terms that go around that ring alone are put back. Both come from the plain method, and follow `--charge`.

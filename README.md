@@ -16,6 +16,7 @@ Energy levels (β is negative, so lower is more stable)
   α + 1.151β  ─↑↓─
   α + 2.348β  ─↑↓─
   The electrons' energies add up to 6α + 8.394β.
+  With feedback, that sum can't be compared between molecules or charges: use --plain.
   Closed shell, with a gap of 1.800|β| to the lowest empty level.
 
 Ring stability (plain Hückel, against the same bonds with no ring effect)
@@ -132,7 +133,7 @@ Phenol's `O:` with `charge -1` is another species, a radical with 9 π electrons
 - The resonance energy is the topological one: how much deeper the electrons lie in the plain levels than in the reference levels. Those are the roots of the matching polynomial, which is the plain matrix's characteristic polynomial without the terms that go around any ring.
 - A ring's effect is how much deeper they lie than in the reference levels, once the terms that go around that ring and no other are put back. Both figures always come from the plain method.
 
-It's a teaching model, good for trends. To compare total energies, use `--plain`, since with feedback the sum leaves out the cost of squeezing bonds and counts the charges' effect twice.
+It's a teaching model, good for trends. To compare total energies, use `--plain`, since with feedback the sum leaves out the cost of squeezing bonds and counts the charges' effect twice. The report says so under every such sum.
 
 The report doesn't warn of these, so keep them in mind:
 - **Flatness is taken on trust.** Cyclooctatetraene is really a tub, but it's solved as a flat ring and called antiaromatic.
@@ -182,7 +183,11 @@ It's only tested that the size is the one given to `--rings`, and that a table i
 
 It's only tested that the shares come from that level, that they add up to 1, and that the option doesn't change the results themselves.
 
-**Proved** of the warnings: every report on an odd count of π electrons has the words "An odd count of π electrons". The rest of that warning, its place, and that an even count doesn't get it are only tested.
+**Proved** of the warnings:
+- Every report on an odd count of π electrons has the words "An odd count of π electrons".
+- Every settled report with feedback has the words "that sum can't be compared".
+
+The rest of their words, where they stand, and that other reports don't get them are only tested.
 
 **Checked on every run:** that the solver's energies are finite and in order, and that it converged. If not, the program stops with no report.
 

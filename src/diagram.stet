@@ -10,7 +10,9 @@ table picture(electrons: Occupancy) -> Str {
   2 => "─↑↓─"
 }
 
-pub fn draw(filled: Filling) -> Text {
+pub fn draw(filled: Filling, has_feedback: Bool) -> Text {
+  claim if has_feedback { result.contains("that sum can't be compared") }
+
   levels = filled.levels()
   places = places_to_tell_apart(levels.map(level => filled.depths[level.start]))
   widest = levels.map(level => level.size()).max() else 0
@@ -25,7 +27,13 @@ pub fn draw(filled: Filling) -> Text {
   }
 
   total = energy_text("{filled.electrons.sum()}α", filled.total_depth(), figures.usual_places)
-  text + "  The electrons' energies add up to {total}.\n  {shell_summary(filled, places)}\n"
+  text.add("  The electrons' energies add up to {total}.\n")
+  if has_feedback {
+    text.add("  With feedback, that sum can't be compared between molecules or charges: ")
+    text.add("use --plain.\n")
+  }
+
+  text + "  {shell_summary(filled, places)}\n"
 }
 
 // Two levels that printed alike would seem to break the rule about filling singly.

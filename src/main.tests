@@ -24,6 +24,7 @@ test "benzene, from a file or from standard input" with scenarios {
       α + 1.000β  ─↑↓─  ─↑↓─  highest full
       α + 2.000β     ─↑↓─
       The electrons' energies add up to 6α + 8.000β.
+      With feedback, that sum can't be compared between molecules or charges: use --plain.
       Closed shell, with a gap of 2.000|β| to the lowest empty level.
 
     Ring stability (plain Hückel, against the same bonds with no ring effect)

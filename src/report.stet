@@ -26,7 +26,7 @@ pub fn plain(
 ) -> Text {
   heading(name, molecule)
     + "Plain Hückel: charges and bond lengths aren't fed back.\n\n"
-    + results(molecule, solution, rings_up_to, frontier)
+    + results(molecule, solution, rings_up_to, frontier, has_feedback: false)
 }
 
 pub fn repeated(
@@ -42,7 +42,7 @@ pub fn repeated(
 
   heading(name, molecule) + match outcome {
     :settled(solution, rounds) => "Settled after {rounds.with_noun("round", "rounds")}.\n\n"
-      + results(molecule, solution, rings_up_to, frontier)
+      + results(molecule, solution, rings_up_to, frontier, has_feedback: true)
     :unsettled(swings, rounds) => unsettled_charges(molecule, swings, rounds)
   }
 }
@@ -69,9 +69,17 @@ pub proof fn frontier_only_adds(
   }
 }
 
-fn results(molecule: Molecule, solution: Solution, rings_up_to: RingSize?, frontier: Bool) -> Text {
+fn results(
+  molecule: Molecule,
+  solution: Solution,
+  rings_up_to: RingSize?,
+  frontier: Bool,
+  has_feedback: Bool,
+) -> Text {
+  claim if has_feedback { result.contains("that sum can't be compared") }
+
   usual = joined([
-    diagram.draw(solution.filling),
+    diagram.draw(solution.filling, has_feedback),
     ring_sections(molecule, rings_up_to),
     bond_strengths(molecule, solution.density.orders),
     ranked_sites(molecule, solution.density.charges),
@@ -85,7 +93,15 @@ fn results(molecule: Molecule, solution: Solution, rings_up_to: RingSize?, front
 }
 
 fn joined(sections: [Text]) -> Text {
-  sections.filter(section => not section.is_empty()).join("\n")
+  claim if sections.first() is some(first) { result.starts_with(first) }
+
+  kept = sections.filter(section => not section.is_empty())
+  prove if sections.size > 0 and not sections[0].is_empty() {
+    kept.size > 0 and kept[0] == sections[0]
+  }
+
+  prove if kept.size > 0 { kept.join("\n").starts_with(kept[0]) }
+  kept.join("\n")
 }
 
 const radical_warning = """
