@@ -260,3 +260,38 @@ test "a total is either the textbook's, or says that it can't be compared" (seed
     if not is_settled { expect_levels(report, molecule, model.plain(molecule)) }
   }
 }
+
+// The rule is about one ring through every atom, with an even count that leaves it something to do.
+fn wanted_rule(molecule: Molecule) -> List<Text> {
+  (size, held) = (molecule.atoms.size, model.plain(molecule).electrons)
+  is_bare = ring_model.rings(molecule, size).map(ring => ring.size) == [size]
+  is_idle = held.all(count => count == 0) or held.all(count => count == 2)
+  form = ["4n, not 4n + 2", "", "4n + 2", ""][held.sum() % 4]
+  if not is_bare or is_idle or form.is_empty() { return [] }
+
+  rule = "  Hückel's rule: {held.sum()} π electrons is {form}."
+  energy = ring_model.resonance_energy(molecule) else panic("it's a ring")
+  if wanted_verdict(energy) != "not aromatic" { return [rule] }
+  [rule, "  The rule says which way a ring acts, not how much: here it's under 0.05|β|."]
+}
+
+fn expect_huckels_rule(molecule: Molecule, seed: u64) {
+  wanted = wanted_rule(molecule)
+  for report in every_report(molecule, seed) {
+    shown = report.lines().filter(line => line.contains(" rule")).join("\n")
+    expect shown == if report.contains("Unsettled") { "" } else { wanted.join("\n") }
+    if not shown.is_empty() { expect report.contains("for each π electron.\n{shown}\n\n") }
+  }
+}
+
+test "Hückel's rule is only given where it applies, and is explained beside \"not aromatic\"" (
+  seed: u64,
+) {
+  expect_huckels_rule(samples.random_ring(seed), seed)
+  expect_huckels_rule(samples.random_molecule(seed), seed)
+}
+
+test "that holds for each small ring of carbons, from empty to full" {
+  size = each(3..=6)
+  expect_huckels_rule(samples.ring(size, each(-size..=size)), 0)
+}

@@ -66,6 +66,15 @@ pub fn random_molecule(seed: u64) -> Molecule {
   Molecule(kinds, bonds, charge) catch flaw { panic("{flaw.message()}") }
 }
 
+// A ring of 3 to 8 atoms with nothing attached, at any charge that it can have.
+pub fn random_ring(seed: u64) -> Molecule {
+  var rng = random.new(seed)
+  choices = Atom.all.filter(kind => kind.max_bonds >= 2)
+  kinds = List.filled_by(3 + rng.below(6), _ => choices[rng.below(choices.size)])
+  charge = kinds.sum(kind => kind.electrons) - rng.below(2 * kinds.size + 1)
+  Molecule(kinds, ring(kinds.size).bonds, charge) catch flaw { panic("{flaw.message()}") }
+}
+
 // Up to 18 atoms in groups, where the atoms of a group have the same kind and neighbors from the
 // same groups. So they all look alike from nearby, whether or not they're alike by symmetry.
 pub fn random_look_alikes(seed: u64) -> Molecule {
