@@ -40,7 +40,8 @@
 - With several rings and more than 60 atoms, "Ring stability" only says that it isn't worked out, and `--rings` adds nothing. A molecule with one ring or none has no limit.
 - `--rings N` takes a whole number of at least 3, and lists each closed path through 3 to N atoms that repeats none. If there are none, or more than 100, it says so in place of the table.
 - A ring is written from its lowest-numbered atom, toward the lower of that atom's two neighbors in it. Rows are ordered by size, and then by those numbers in turn.
-- A resonance energy or a ring's effect within 0.05|β| of zero, before rounding, is called "not aromatic". Hückel's 4n + 2 rule is only mentioned for a ring with nothing attached and an even number of electrons.
+- A resonance energy or a ring's effect within 0.05|β| of zero, before rounding, is called "not aromatic".
+- Hückel's 4n + 2 rule is only mentioned for a ring with nothing attached and an even number of electrons, and not if every orbital is empty or every orbital is full. If the verdict is "not aromatic", the next line says that the rule gives the direction and not the size, for 4n as for 4n + 2.
 - A run that's still drifting when its rounds run out is unsettled too, even if it doesn't oscillate. So is one that rounding errors alone keep oscillating, which is rare.
 - `--rounds` has no effect with `--plain`.
 - As with the other options, a number for `--rings` that needs more than 64 bits is a wrong option.

@@ -195,5 +195,6 @@ The rest of their words, where they stand, and that other reports don't get them
 - The levels, charges, π electrons, bond orders, lengths, shares and ranks, as they're printed, against a separate, slow version on random molecules and on every kind of atom. That version takes its parameters from the table above, which the program's own table has to match. Nothing checks that table against the papers.
 - The same numerics against textbook values, and the resonance energy against published ones.
 - The resonance energy, its share for each electron, and each ring's effect and verdict, as they're printed, against a slow version that writes out every term of the determinant, on random molecules of up to 12 atoms. That renumbering the atoms changes none of them.
+- Just when Hückel's rule is given, and when it's explained, against that slow version on random rings of up to 8 atoms, from empty to full, however they're numbered.
 - The ranges in an unsettled report, against the slow version for up to 20 rounds, and in one whole report of 1,000.
 - That the order of the atoms and bonds doesn't change the answer, and that symmetric molecules stay symmetric. That includes molecules whose atoms look alike from nearby, but aren't symmetric. Which atoms and bonds are symmetric is checked against a slow search.

@@ -204,9 +204,15 @@ fn ring_stability(molecule: Molecule, energy: F64) -> Text {
     text.add("  That is {figures.signed(share)}|β| for each π electron.\n")
   }
 
-  if rings.is_bare_ring(molecule) and molecule.electrons % 2 == 0 {
+  // A ring does nothing if every orbital is empty, or every orbital is full.
+  can_act = 0 < molecule.electrons < 2 * molecule.atoms.size
+  if rings.is_bare_ring(molecule) and can_act and molecule.electrons % 2 == 0 {
     form = if molecule.electrons % 4 == 2 { "4n + 2" } else { "4n, not 4n + 2" }
     text.add("  Hückel's rule: {molecule.electrons} π electrons is {form}.\n")
+    if verdict == :not_aromatic {
+      text.add("  The rule says which way a ring acts, not how much: ")
+      text.add("here it's under {slight_resonance}|β|.\n")
+    }
   }
 
   text

@@ -194,7 +194,7 @@ test "the energy is shared out before it's rounded, unless there are no electron
   // 0.273 / 6 would round to 0.046.
   expect total_only(samples.ring(6)).contains("That is +0.045|β| for each π electron.\n")
   expect total_only(samples.ring(3, 2)).contains("That is +0.268|β| for each π electron.\n")
-  expect total_only(samples.ring(3, 3)).contains("(not aromatic).\n  Hückel's rule: 0 π")
+  expect total_only(samples.ring(3, 3)).ends_with("(not aromatic).\n")
 }
 
 test "several rings are worked out up to 60 atoms, and one ring beyond that" {
