@@ -452,6 +452,7 @@ test "benzene's atoms are all alike, though its highest level has two orbitals" 
          1  C4    0.167
          1  C5    0.167
          1  C6    0.167
+      That level has 2 orbitals of equal energy, so each share is their mean.
     """
 
   expect_frontier("{each("", "--plain")} --charge {each(-1, 0, 1)}", benzene, section)
@@ -935,5 +936,62 @@ test "nor for a full ring" with scenarios {
 
   with_tool(() => {
     expect run_command("--plain", input: input) == CommandResult { stdout: expected }
+  })
+}
+
+test "the benzene anion's shares are the mean of two orbitals, though one is empty" with scenarios {
+  input = "name Benzene anion\natoms C C C C C C\nbonds 1-2-3-4-5-6-1\ncharge -1"
+  expected = """
+    Benzene anion: 6 atoms, 6 bonds, charge -1, 7 π electrons
+    An odd count of π electrons makes this a radical. If you didn't mean one, check the listing:
+      The charge only counts π electrons, so phenoxide has O, not O:, and pyridinium N:, not N.
+      Two double bonds on one atom, as in carbon dioxide, are beyond this method.
+    Settled after 1 round.
+
+    Energy levels (β is negative, so lower is more stable)
+      α - 2.139β     ────
+      α - 1.186β  ─↑──  ────  partly filled
+      α + 0.720β  ─↑↓─  ─↑↓─  highest full
+      α + 1.672β     ─↑↓─
+      The electrons' energies add up to 7α + 5.037β.
+      With feedback, that sum can't be compared between molecules or charges: use --plain.
+      Open shell, with 1 unpaired electron.
+
+    Ring stability (plain Hückel, against the same bonds with no ring effect)
+      Resonance energy -0.210|β|: the ring makes it less stable (antiaromatic).
+      That is -0.030|β| for each π electron.
+
+    Bond strengths (0 is a single bond, and 1 a double bond)
+      bond   π order   length
+      C1-C2    0.583  1.412 Å  ████████████
+      C2-C3    0.583  1.412 Å  ████████████
+      C3-C4    0.583  1.412 Å  ████████████
+      C4-C5    0.583  1.412 Å  ████████████
+      C5-C6    0.583  1.412 Å  ████████████
+      C6-C1    0.583  1.412 Å  ████████████
+
+    Most electron-rich sites: all alike
+      rank  atom  charge  π electrons
+         1  C1    -0.167        1.167
+         1  C2    -0.167        1.167
+         1  C3    -0.167        1.167
+         1  C4    -0.167        1.167
+         1  C5    -0.167        1.167
+         1  C6    -0.167        1.167
+
+    Largest share of the highest occupied orbital: all alike
+      rank  atom  share
+         1  C1    0.167
+         1  C2    0.167
+         1  C3    0.167
+         1  C4    0.167
+         1  C5    0.167
+         1  C6    0.167
+      That level has 2 orbitals of equal energy, so each share is their mean.
+
+    """
+
+  with_tool(() => {
+    expect run_command("--frontier", input: input) == CommandResult { stdout: expected }
   })
 }

@@ -61,3 +61,4 @@ done
 { carbons 60; echo "$bonds"; } | "$PROGRAM" --frontier > ball
 grep -q '^Largest share of the highest occupied orbital: all alike$' ball
 test "$(grep -c '^     1  C[0-9]*  *0\.017$' ball)" -eq 60
+test "$(tail -n 1 ball)" = '  That level has 5 orbitals of equal energy, so each share is their mean.'
