@@ -35,6 +35,7 @@ pub data Round {
   orders: List<F64>,
   lengths: List<F64>,
   frontier_shares: List<F64>,  // This is empty if there are no electrons.
+  frontier_orbitals: Int,      // How many orbitals those shares are spread over.
 }
 
 data Orbital { level: F64, weights: List<F64> }
@@ -112,6 +113,7 @@ pub fn round(molecule: Molecule, charges: [F64], orders: [F64]) -> Round {
     } else {
       all.map(i => shared(orbitals, last_electron, i, i))
     },
+    frontier_orbitals: last_level.size,
   }
 }
 

@@ -80,6 +80,12 @@ fn expect_shares(report: Str, molecule: Molecule, wanted: Round) {
   largest = rows.filter(row => row.rank == 1).map(row => row.label)
   verdict = if largest.size == rows.size { "all alike" } else { largest.join(", ") }
   expect report.contains("{title}: {verdict}\n")
+
+  // The shares are either one orbital's, or say how many orbitals they're the mean of.
+  count = wanted.frontier_orbitals
+  remark = "\n  That level has {count} orbitals of equal energy, so each share is their mean.\n"
+  expect report.ends_with(remark) == (count > 1)
+  expect report.count("That level") == if count > 1 { 1 } else { 0 }
 }
 
 fn wanted_verdict(energy: F64) -> Text {
@@ -294,4 +300,17 @@ test "Hückel's rule is only given where it applies, and is explained beside \"n
 test "that holds for each small ring of carbons, from empty to full" {
   size = each(3..=6)
   expect_huckels_rule(samples.ring(size, each(-size..=size)), 0)
+}
+
+test "symmetric molecules' shares say when they're a mean, however they're numbered" (seed: u64) {
+  for molecule in [samples.random_look_alikes(seed), samples.ring(3 + Int(seed % 6), 1)] {
+    (shuffled, _) = samples.renumbered(molecule, seed)
+    report = plain("M", shuffled, huckel.solve_plain(shuffled), frontier: true)
+    expect_shares(report, shuffled, model.plain(shuffled))
+  }
+}
+
+test "a level's orbitals are all counted, from its first electron to its last" {
+  // Above its deepest orbital, a tetrahedron has one level of three.
+  expect_reports_match_model(molecule_of("C C C C", "1-2-3-4-1-3 2-4", each(-4..=4)))
 }
