@@ -1,8 +1,7 @@
 # Notes
 
 ## Open questions about the spec
-- **What should `--frontier` show when the highest occupied level has several orbitals, as benzene's does?** The ticket speaks of one orbital, but any mix of a level's orbitals is as good as another, so one orbital's squares would depend on how the atoms were listed, against rule 6. For now, a share is the mean of the squares over all the level's orbitals, even if the diagram draws one of them empty. So benzene's atoms are all alike. The section doesn't say that it took a mean.
-- **Should `--frontier` add anything to an unsettled report?** The ticket makes no exception, but that report has no level diagram to take the orbital from, and rule 5 forbids ranking its sites. For now, it adds nothing.
+None.
 
 ## Rules that must always hold
 1. The electrons placed total exactly what the atoms and the charge supply.
@@ -35,6 +34,7 @@
 - In a settled report with feedback, the line after the total energy says that it can't be compared, even if there are no π electrons.
 - Sites that tie to three places share a rank, and are listed in the order of their atoms. Every atom is listed.
 - `--frontier` ends the report with each atom's share of the highest orbital in the diagram that holds an electron, whether one or two. A share is the square of the atom's coefficient. The largest comes first, and ties are treated as they are among the sites. The heading names the atoms of rank 1, or says "all alike" if that's every atom. With no π electrons, the section is one line that says so.
+- If the highest occupied level has several orbitals, a share is the mean over all of them, even empty ones, and the section ends with a line that counts them.
 - The resonance energy is how much deeper the electrons lie in the plain levels than in the roots of the matching polynomial. A ring's effect is how much deeper they lie once the terms that go around that ring alone are put back. Both come from the plain method, and follow `--charge`.
 - The energy for each π electron is worked out before any rounding, and is left out if there are no π electrons.
 - With several rings and more than 60 atoms, "Ring stability" only says that it isn't worked out, and `--rings` adds nothing. A molecule with one ring or none has no limit.

@@ -89,7 +89,7 @@ Largest share of the highest occupied orbital: C2, C5
 
 That shows why pyrrole reacts at C2, though C3 has the more negative charge, and why naphthalene reacts next to its shared bond, though its charges are all alike. **The shares are a guide to where a molecule reacts, and can miss:** with feedback they put indole's C2 first, though it reacts at C3.
 
-The orbital is the one in the level diagram, so it follows `--plain` and `--charge`, and it may hold one electron or two. If its level has several orbitals, as benzene's does, no one of them is the highest, so a share is the mean over them all. An unsettled report has no diagram, and so no shares.
+The orbital is the one in the level diagram, so it follows `--plain` and `--charge`, and it may hold one electron or two. If its level has several orbitals, as benzene's does, no one of them is the highest, so a share is the mean over them all, even any that are empty, and the section ends with a line that says so. An unsettled report has no diagram, and so no shares.
 
 ## Listing a molecule
 
@@ -181,7 +181,7 @@ It's only tested that the size is the one given to `--rings`, and that a table i
 - There's a share for each atom, unless there are no π electrons, and no share is negative before it's rounded.
 - Given the same results, the option only adds a blank line and its section to the end of the report. It adds nothing to an unsettled one.
 
-It's only tested that the shares come from that level, that they add up to 1, and that the option doesn't change the results themselves.
+It's only tested that the shares come from that level, that they add up to 1, that the section says when they're a mean, and that the option doesn't change the results themselves.
 
 **Proved** of the warnings:
 - Every report on an odd count of π electrons has the words "An odd count of π electrons".

@@ -57,13 +57,13 @@ pub proof fn frontier_only_adds(
 ) {
   claim if plain(name, molecule, solution, rings_up_to, false) returns usual
       and plain(name, molecule, solution, rings_up_to, true) returns longer {
-    longer == usual + "\n" + ranked_shares(molecule, solution.frontier_shares)
+    longer == usual + "\n" + ranked_shares(molecule, solution)
   }
 
   claim if repeated(name, molecule, outcome, rings_up_to, false) returns usual
       and repeated(name, molecule, outcome, rings_up_to, true) returns longer {
     match outcome {
-      :settled(found, _) => longer == usual + "\n" + ranked_shares(molecule, found.frontier_shares)
+      :settled(found, _) => longer == usual + "\n" + ranked_shares(molecule, found)
       :unsettled(_, _) => longer == usual
     }
   }
@@ -85,11 +85,7 @@ fn results(
     ranked_sites(molecule, solution.density.charges),
   ])
 
-  if frontier {
-    usual + "\n" + ranked_shares(molecule, solution.frontier_shares)
-  } else {
-    usual
-  }
+  if frontier { usual + "\n" + ranked_shares(molecule, solution) } else { usual }
 }
 
 fn joined(sections: [Text]) -> Text {
@@ -258,16 +254,24 @@ fn ranked_sites(molecule: Molecule, charges: [F64]) -> Text {
     + indented_table(rows, [:right, :left, :right, :right])
 }
 
-fn ranked_shares(molecule: Molecule, frontier_shares: List<F64>?) -> Text {
+fn ranked_shares(molecule: Molecule, solution: Solution) -> Text {
   title = "Largest share of the highest occupied orbital"
-  shares = frontier_shares else return "{title}: none, with no π electrons\n"
+  shares = solution.frontier_shares else return "{title}: none, with no π electrons\n"
   ranking = sites.rank_shares(shares)
   var rows: List<List<Text>> = [["rank", "atom", "share"]]
   for site in ranking {
     rows.push(["{site.rank}", molecule.label(site.atom), figures.fixed(shares[site.atom])])
   }
 
-  "{title}: {leaders(molecule, ranking)}\n" + indented_table(rows, [:right, :left, :right])
+  var text = "{title}: {leaders(molecule, ranking)}\n"
+  text.add(indented_table(rows, [:right, :left, :right]))
+  level = solution.filling.highest_occupied() else panic("the shares come from a level")
+  if level.size() > 1 {
+    text.add("  That level has {level.size()} orbitals of equal energy, ")
+    text.add("so each share is their mean.\n")
+  }
+
+  text
 }
 
 fn leaders(molecule: Molecule, ranking: [Site]) -> Text {
