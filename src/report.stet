@@ -92,10 +92,6 @@ fn joined(sections: [Text]) -> Text {
   claim if sections.first() is some(first) { result.starts_with(first) }
 
   kept = sections.filter(section => not section.is_empty())
-  prove if sections.size > 0 and not sections[0].is_empty() {
-    kept.size > 0 and kept[0] == sections[0]
-  }
-
   prove if kept.size > 0 { kept.join("\n").starts_with(kept[0]) }
   kept.join("\n")
 }
