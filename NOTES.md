@@ -16,6 +16,7 @@ None.
 10. Renumbering the atoms changes no resonance energy, ring's effect or verdict, only how the rings are written and ordered.
 11. Before rounding, no share of the highest occupied orbital is negative, and a table's shares add up to 1.
 12. `--frontier` changes nothing else in a report, or its exit code.
+13. The lines about a radical, a total with feedback, Hückel's rule and a mean of shares each appear exactly when their rule below says, however the atoms are numbered.
 
 ## Other rules
 - Sites are ranked by net π charge, most negative first, and not by their count of π electrons. Boron brings no electron, so it's ranked as if its charge were 1 higher.

@@ -133,7 +133,7 @@ Phenol's `O:` with `charge -1` is another species, a radical with 9 π electrons
 - The resonance energy is the topological one: how much deeper the electrons lie in the plain levels than in the reference levels. Those are the roots of the matching polynomial, which is the plain matrix's characteristic polynomial without the terms that go around any ring.
 - A ring's effect is how much deeper they lie than in the reference levels, once the terms that go around that ring and no other are put back. Both figures always come from the plain method.
 
-It's a teaching model, good for trends. To compare total energies, use `--plain`, since with feedback the sum leaves out the cost of squeezing bonds and counts the charges' effect twice. The report says so under every such sum.
+It's a teaching model, good for trends. To compare total energies, use `--plain`, since with feedback the sum leaves out the cost of squeezing bonds and counts the charges' effect twice. The report has a warning under every such sum.
 
 The report doesn't warn of these, so keep them in mind:
 - **Flatness is taken on trust.** Cyclooctatetraene is really a tub, but it's solved as a flat ring and called antiaromatic.

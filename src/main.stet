@@ -72,7 +72,7 @@ fn run(options: Options) -> u8 {
   // Nothing is printed for a molecule that's refused.
   claim before print(_) { Molecule.new returned _ }
 
-  // No radical is reported without a warning.
+  // An odd count of electrons is never reported without a warning.
   claim before print(text) {
     last Molecule.new returned checked
       and if checked.electrons % 2 == 1 { text.contains("An odd count of π electrons") }

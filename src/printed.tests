@@ -91,6 +91,7 @@ pub fn sites(report: Str) -> List<Site> {
 
 pub data Share { rank: Int, label: Text, share: F64 }
 
+// Leaves out the line that may follow the table, about a level with several orbitals.
 pub fn shares(report: Str) -> List<Share> {
   cells(report, "Largest share").filter(row => row[0] != "That").map(row => Share {
     rank: row[0].to_int() else panic("{row[0]} isn't a rank"),
