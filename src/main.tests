@@ -1,9 +1,11 @@
 // These tests run the real main on a simulated machine.
 import server/scenarios { CommandResult, run_command, start_command, write_file }
+import ./inputs {
+  allyl, azulene, benzene, butadiene, carbons, ethylene, hopping, indole, indolyl, naphthalene,
+  path, phenol,
+}
 import ./model
 import ./printed
-
-const benzene = "name Benzene\natoms C C C C C C\nbonds 1-2-3-4-5-6-1\n"
 
 fn with_tool(scene: fn()) {
   scenarios.run(main, autostart: false, files: [("benzene", benzene)], scene)
@@ -85,8 +87,7 @@ test "the ends of the allyl anion are its richest sites" with scenarios {
     """
 
   with_tool(() => {
-    expect run_command("--plain", input: "atoms C C C\nbonds 1-2-3\ncharge -1").stdout
-      .ends_with(expected)
+    expect run_command("--plain", input: "{allyl}charge -1").stdout.ends_with(expected)
   })
 }
 
@@ -99,7 +100,6 @@ test "a bond that its electrons weaken has no bar, and a lone atom has no bonds"
 }
 
 test "oscillating charges are reported as unsettled, with no sites ranked" with scenarios {
-  hopping = "atoms C C C C C C\nbonds 1-2-3-4-5 2-6\ncharge 1"
   expected = """
     Molecule: 6 atoms, 5 bonds, charge +1, 5 π electrons
     An odd count of π electrons makes this a radical. If you didn't mean one, check the listing:
@@ -131,7 +131,6 @@ test "oscillating charges are reported as unsettled, with no sites ranked" with 
 }
 
 test "feedback shortens butadiene's end bonds, unless it's turned off" with scenarios {
-  butadiene = "atoms C C C C\nbonds 1-2-3-4"
   with_tool(() => {
     expect run_command("--plain", input: butadiene).stdout.contains("C1-C2    0.894  1.356 Å")
     expect run_command("", input: butadiene).stdout.contains("C1-C2    0.944  1.347 Å")
@@ -163,8 +162,6 @@ test "a ring may cost energy, or hardly matter" with scenarios {
 
 const stability = "Ring stability (plain Hückel, against the same bonds with no ring effect)\n"
 
-fn path(size: Size) -> Text { List.filled_by(size, at => "{at + 1}").join("-") }
-
 // All that's printed between the level diagram and the bonds.
 fn about_rings(options: Str, input: Str) -> Text {
   ran = run_command(options, input: input)
@@ -176,20 +173,16 @@ fn about_rings(options: Str, input: Str) -> Text {
 
 test "several rings have a total too" with scenarios {
   with_tool(() => {
-    expect about_rings("", "atoms {"C ".repeat(10)}\nbonds 1-2-3-4-5-6-7-8-9-10-1 5-10")
-      == stability + """
-          Resonance energy +0.389|β|: the rings make it more stable (aromatic).
-          That is +0.039|β| for each π electron.
-        """
+    expect about_rings("", naphthalene) == stability + """
+        Resonance energy +0.389|β|: the rings make it more stable (aromatic).
+        That is +0.039|β| for each π electron.
+      """
   })
 }
 
 test "azulene owes most to its rim" with scenarios {
   with_tool(() => {
-    expect about_rings(
-      "--plain --rings 10",
-      "atoms C C C C C C C C C C\nbonds 1-2-3-4-5-6-7-8-9-10-1 4-10",
-    ) == stability + """
+    expect about_rings("--plain --rings 10", azulene) == stability + """
         Resonance energy +0.151|β|: the rings make it more stable (aromatic).
         That is +0.015|β| for each π electron.
 
@@ -220,10 +213,7 @@ test "one ring may help while another hurts" with scenarios {
 test "with feedback, the rings still come from the plain method, and follow --charge"
     with scenarios {
   with_tool(() => {
-    expect about_rings(
-      "--charge -1 --rings 9",
-      "atoms C C C C N C C C C\nbonds 5-1-2-3-4-6-7-8-9-5 3-9",
-    ) == stability + """
+    expect about_rings("--charge -1 --rings 9", indolyl) == stability + """
         Resonance energy +0.389|β|: the rings make it more stable (aromatic).
         That is +0.039|β| for each π electron.
 
@@ -238,15 +228,14 @@ test "with feedback, the rings still come from the plain method, and follow --ch
 
 test "a ring that's too large isn't listed" with scenarios {
   with_tool(() => {
-    expect about_rings("--plain --rings 5", "atoms C C C C C C\nbonds 1-2-3-4-5-6-1")
-      == stability + """
-          Resonance energy +0.273|β|: the ring makes it more stable (aromatic).
-          That is +0.045|β| for each π electron.
-          Hückel's rule: 6 π electrons is 4n + 2.
+    expect about_rings("--plain --rings 5", benzene) == stability + """
+        Resonance energy +0.273|β|: the ring makes it more stable (aromatic).
+        That is +0.045|β| for each π electron.
+        Hückel's rule: 6 π electrons is 4n + 2.
 
-        Each ring alone (in |β|; rings affect each other, so these needn't add up)
-          No ring has 5 atoms or fewer.
-        """
+      Each ring alone (in |β|; rings affect each other, so these needn't add up)
+        No ring has 5 atoms or fewer.
+      """
   })
 }
 
@@ -254,15 +243,14 @@ const each_ring = "Each ring alone (in |β|; rings affect each other, so these n
 
 test "a chain has no ring to list, however long it is" with scenarios {
   with_tool(() => {
-    expect about_rings("--plain --rings 1000", "atoms {"C ".repeat(61)}\nbonds {path(61)}")
+    expect about_rings("--plain --rings 1000", carbons(61, path(61)))
       == each_ring + "  No ring has 1000 atoms or fewer."
   })
 }
 
 test "a molecule's only ring has its whole resonance energy, at any size" with scenarios {
   with_tool(() => {
-    shown =
-      about_rings("--plain --rings 3", "atoms {"C ".repeat(61)}\nbonds 3-{path(61)}\ncharge 59")
+    shown = about_rings("--plain --rings 3", carbons(61, "3-{path(61)}") + "charge 59")
     total = printed.figure_after(shown, "Resonance energy ") else panic("no total")
     expect printed.rings(shown).map(row => (row.effect, row.atoms)) == [(total, "C1-C2-C3")]
     expect total > 0.05
@@ -272,10 +260,10 @@ test "a molecule's only ring has its whole resonance energy, at any size" with s
 test "a table has at most 100 rows" with scenarios {
   // A ladder of 15 rungs has 14 rings of 4 atoms, 13 of 6, and so on, which makes 99 up to 24
   // atoms.
-  ladder = "atoms {"C ".repeat(30)}\nbonds {path(30)} "
-    + List.filled_by(14, at => "{at + 1}-{30 - at}").join(" ")
-  one_more = "{ladder}\natoms C C C\nbonds 1-31-32-33-31"
-  two_more = "{one_more}\natoms C C C\nbonds 30-34-35-36-34"
+  rungs = List.filled_by(14, at => "{at + 1}-{30 - at}").join(" ")
+  ladder = carbons(30, "{path(30)} {rungs}")
+  one_more = ladder + carbons(3, "1-31-32-33-31")
+  two_more = one_more + carbons(3, "30-34-35-36-34")
   with_tool(() => {
     expect printed.rings(about_rings("--plain --rings 24", one_more)).size == 100
     refused = about_rings("--plain --rings 24", two_more)
@@ -286,7 +274,6 @@ test "a table has at most 100 rows" with scenarios {
 
 test "an unsettled report says nothing about rings" with scenarios {
   with_tool(() => {
-    azulene = "atoms {"C ".repeat(10)}\nbonds {path(10)}-1 4-10"
     ran = run_command("--rounds 2 --rings 10", input: azulene)
     expect ran.exit_code == 3 and ran == run_command("--rounds 2", input: azulene)
     expect not ran.stdout.contains("Ring") and not ran.stdout.contains("ring")
@@ -305,7 +292,7 @@ test "--rings takes a whole number from 3" with scenarios {
 test "several rings and 61 atoms are too many" with scenarios {
   with_tool(() => {
     for options in ["--plain", "--plain --rings 6"] {
-      expect about_rings(options, "atoms {"C ".repeat(61)}\nbonds 6-{path(61)}-56")
+      expect about_rings(options, inputs.two_rings_and_61_atoms)
         == stability + "  Not worked out for several rings and more than 60 atoms."
     }
   })
@@ -350,11 +337,7 @@ test "naphthalene's lies next to the shared bond" with scenarios {
          9  C10   0.000
     """
 
-  expect_frontier(
-    "--plain",
-    "atoms C C C C C C C C C C\nbonds 1-2-3-4-5-6-7-8-9-10-1 5-10",
-    section,
-  )
+  expect_frontier("--plain", naphthalene, section)
 }
 
 test "the highest orbital may hold just one electron" with scenarios {
@@ -366,7 +349,7 @@ test "the highest orbital may hold just one electron" with scenarios {
          3  C2    0.000
     """
 
-  expect_frontier("", "atoms C C C\nbonds 1-2-3", section)
+  expect_frontier("", allyl, section)
 }
 
 test "the shares follow --plain and --charge" with scenarios {
@@ -379,7 +362,7 @@ test "the shares follow --plain and --charge" with scenarios {
          3  C3    0.138
     """
 
-  expect_frontier("--plain --charge -1", "atoms C C C C\nbonds 1-2-3-4", section)
+  expect_frontier("--plain --charge -1", butadiene, section)
 }
 
 test "--frontier works together with --rings" with scenarios {
@@ -398,11 +381,7 @@ test "--frontier works together with --rings" with scenarios {
          9  C7    0.000
     """
 
-  expect_frontier(
-    "--rings 7",
-    "atoms C C C C C C C C C C\nbonds 1-2-3-4-5-6-7-8-9-10-1 4-10",
-    section,
-  )
+  expect_frontier("--rings 7", azulene, section)
 }
 
 test "the shares miss where indole reacts, as the help says" with scenarios {
@@ -420,7 +399,7 @@ test "the shares miss where indole reacts, as the help says" with scenarios {
          9  C6    0.000
     """
 
-  expect_frontier("", "atoms N: C C C C C C C C\nbonds 1-2-3-4-5-6-7-8-9-1 4-9", section)
+  expect_frontier("", indole, section)
 }
 
 test "the highest orbital may be the top one" with scenarios {
@@ -431,7 +410,7 @@ test "the highest orbital may be the top one" with scenarios {
          1  C2    0.500
     """
 
-  expect_frontier("--charge -2", "atoms C C\nbonds 1-2", section)
+  expect_frontier("--charge -2", ethylene, section)
 }
 
 test "with no electrons there are no shares" with scenarios {
@@ -439,7 +418,7 @@ test "with no electrons there are no shares" with scenarios {
     Largest share of the highest occupied orbital: none, with no π electrons
     """
 
-  expect_frontier("--charge 2", "atoms C C\nbonds 1-2", section)
+  expect_frontier("--charge 2", ethylene, section)
 }
 
 test "benzene's atoms are all alike, though its highest level has two orbitals" with scenarios {
@@ -460,7 +439,6 @@ test "benzene's atoms are all alike, though its highest level has two orbitals" 
 
 test "--frontier changes nothing in an unsettled report, or in a refusal" with scenarios {
   (options, exit_code) = each(("", 3), ("--rounds 7 --rings 6", 3), ("--charge 7", 1))
-  hopping = "atoms C C C C C C\nbonds 1-2-3-4-5 2-6\ncharge 1"
   with_tool(() => {
     ran = run_command("--frontier {options}", input: hopping)
     expect ran.exit_code == exit_code and ran == run_command(options, input: hopping)
@@ -538,13 +516,9 @@ test "a reader that goes away ends the tool with 141" with scenarios {
   })
 }
 
-const examples = embed "../examples/"
-
 test "buckminsterfullerene owes more to its hexagons than to its pentagons" with scenarios {
-  (_, ball) =
-    examples.first_where(((name, _)) => name == "buckminsterfullerene.txt") else panic("no ball")
   with_tool(() => {
-    shown = about_rings("--plain --rings 6", ball.utf8_lossy())
+    shown = about_rings("--plain --rings 6", inputs.example("buckminsterfullerene.txt"))
     expect shown.contains(
       "+1.643|β|: the rings make it more stable (aromatic).\n  That is +0.027|β|"
     )
@@ -559,7 +533,7 @@ test "buckminsterfullerene owes more to its hexagons than to its pentagons" with
 
 test "every example settles, but for the one that shows oscillation" with scenarios {
   with_tool(() => {
-    for (name, contents) in examples {
+    for (name, contents) in inputs.examples {
       write_file("example", contents)
       expect run_command("example").exit_code == if name == "unsettled.txt" { 3 } else { 0 }
     }
@@ -632,11 +606,11 @@ test "an unsettled report warns of a radical too" with scenarios {
 
 test "the warning follows the count of electrons, wherever the charge is given" with scenarios {
   (options, input, is_radical) = each(
-    ("", "atoms O: C C C C C C\nbonds 1-2-3-4-5-6-7-2\ncharge -1", true),
-    ("--charge 0", "atoms O: C C C C C C\nbonds 1-2-3-4-5-6-7-2\ncharge -1", false),
-    ("--frontier", "atoms C C C\nbonds 1-2-3", true),
-    ("--frontier --plain --charge -1", "atoms C C C C\nbonds 1-2-3-4", true),
-    ("--plain --rings 6", "atoms {"C ".repeat(61)}\nbonds 6-{path(61)}-56", true),
+    ("", "{phenol}charge -1", true),
+    ("--charge 0", "{phenol}charge -1", false),
+    ("--frontier", allyl, true),
+    ("--frontier --plain --charge -1", butadiene, true),
+    ("--plain --rings 6", inputs.two_rings_and_61_atoms, true),
     ("", "atoms C C C C\nbonds 1-2-3-4-1", false),  // Two unpaired electrons are an even count.
   )
 
@@ -661,8 +635,7 @@ test "the ions that README.md lists have all their electrons paired" with scenar
 }
 
 test "phenol with an extra electron is a radical, whose total can't be compared" with scenarios {
-  input =
-    "name Phenol with an extra electron\natoms O: C C C C C C\nbonds 1-2-3-4-5-6-7-2\ncharge -1"
+  input = "name Phenol with an extra electron\n{phenol}charge -1"
   expected = """
     Phenol with an extra electron: 7 atoms, 7 bonds, charge -1, 9 π electrons
     An odd count of π electrons makes this a radical. If you didn't mean one, check the listing:
@@ -774,11 +747,10 @@ test "phenoxide is aromatic, and its total can't be compared either" with scenar
 
 test "the allyl ions' totals differ only with feedback, which says so" with scenarios {
   (charge, alphas, betas) = each((1, "2α", "3.710β"), (-1, "4α", "0.910β"))
-  allyl = "atoms C C C\nbonds 1-2-3\ncharge {charge}"
+  ion = "{allyl}charge {charge}"
   with_tool(() => {
-    expect run_command("--plain", input: allyl).stdout
-      .contains("{alphas} + 2.828β.\n  Closed shell")
-    expect run_command("", input: allyl).stdout.contains(
+    expect run_command("--plain", input: ion).stdout.contains("{alphas} + 2.828β.\n  Closed shell")
+    expect run_command("", input: ion).stdout.contains(
       "{alphas} + {betas}.\n  With feedback, that sum can't be compared between molecules or "
         + "charges: use --plain.\n  Closed shell"
     )
@@ -786,18 +758,18 @@ test "the allyl ions' totals differ only with feedback, which says so" with scen
 }
 
 test "a total with feedback has its warning, whatever the options and the shell" with scenarios {
-  (options, atoms, bonds, total) = each(
-    ("", "C C C C C C C C C C", "1-2-3-4-5-6-7-8-9-10-1 5-10", "10α + 13.473β"),
-    ("--charge -1 --rings 9", "C C C C N C C C C", "5-1-2-3-4-6-7-8-9-5 3-9", "10α + 10.928β"),
-    ("--frontier", "C C C", "1-2-3", "3α + 2.895β"),
-    ("--frontier --rings 7", "C C C C C C C C C C", "1-2-3-4-5-6-7-8-9-10-1 4-10", "10α + 12.938β"),
-    ("--frontier", "N: C C C C C C C C", "1-2-3-4-5-6-7-8-9-1 4-9", "10α + 13.925β"),
-    ("--frontier --charge -2", "C C", "1-2", "4α - 5.600β"),
-    ("--frontier --charge 2", "C C", "1-2", "0α + 0.000β"),
+  (options, input, total) = each(
+    ("", naphthalene, "10α + 13.473β"),
+    ("--charge -1 --rings 9", indolyl, "10α + 10.928β"),
+    ("--frontier", allyl, "3α + 2.895β"),
+    ("--frontier --rings 7", azulene, "10α + 12.938β"),
+    ("--frontier", indole, "10α + 13.925β"),
+    ("--frontier --charge -2", ethylene, "4α - 5.600β"),
+    ("--frontier --charge 2", ethylene, "0α + 0.000β"),
   )
 
   with_tool(() => {
-    expect run_command(options, input: "atoms {atoms}\nbonds {bonds}").stdout
+    expect run_command(options, input: input).stdout
       .contains("add up to {total}.\n  With feedback, that sum can't be compared")
   })
 }
@@ -862,7 +834,7 @@ test "a large ring of carbons is too slight for a verdict, whether it's 4n + 2 o
   )
   remark = "\n  The rule says which way a ring acts, not how much: here it's under 0.05|β|."
   with_tool(() => {
-    shown = about_rings("--plain", "atoms {"C ".repeat(size)}\nbonds {path(size)}-1")
+    shown = about_rings("--plain", carbons(size, "{path(size)}-1"))
     expect shown.contains("(not aromatic)") == is_slight
     expect shown.ends_with("{size} π electrons is {form}.{if is_slight { remark } else { "" }}")
   })
@@ -940,7 +912,7 @@ test "nor for a full ring" with scenarios {
 }
 
 test "the benzene anion's shares are the mean of two orbitals, though one is empty" with scenarios {
-  input = "name Benzene anion\natoms C C C C C C\nbonds 1-2-3-4-5-6-1\ncharge -1"
+  input = "name Benzene anion\n{carbons(6, "1-2-3-4-5-6-1")}charge -1"
   expected = """
     Benzene anion: 6 atoms, 6 bonds, charge -1, 7 π electrons
     An odd count of π electrons makes this a radical. If you didn't mean one, check the listing:

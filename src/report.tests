@@ -1,4 +1,5 @@
 // Checks each number and warning of a report, as it's printed, against the model.
+import ./inputs
 import ./model { Round }
 import ./printed
 import ./ring_model
@@ -159,7 +160,7 @@ test "renumbering the atoms changes no printed share or rank" (seed: u64, shuffl
 
 test "an unsettled report shows each charge's range over the later half of the rounds" {
   molecule = each(
-    molecule_of("C C C C C C", "1-2-3-4-5 2-6", 1),
+    samples.parsed(inputs.hopping),
     molecule_of("N: S C C C C", "2-1-3 1-4-5-6"),
     molecule_of("B C C C C", "2-1-3-4-5 1-4"),
     molecule_of("O C C C", "1-2-3-4"),
@@ -205,7 +206,7 @@ test "the energy is shared out before it's rounded, unless there are no electron
 
 test "several rings are worked out up to 60 atoms, and one ring beyond that" {
   size = each(60, 61)
-  path = List.filled_by(size, at => "{at + 1}").join("-")
+  path = inputs.path(size)
   several = ring_sections(molecule_of("C ".repeat(size), "{path} 1-6 {size - 5}-{size}"), none)
   expect several.contains("the rings make it more stable") == (size == 60)
   expect ring_sections(molecule_of("C ".repeat(size), "{path} 1-6"), none)

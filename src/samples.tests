@@ -1,41 +1,34 @@
 // Molecules and helpers that the tests share.
 import random
 import ./atoms { Atom }
+import ./inputs { path }
 import ./listing
 import ./molecule { Bond, Molecule }
 
-pub fn molecule_of(symbols: Str, chains: Str, charge: Int = 0) -> Molecule {
-  listed = listing.parse("atoms {symbols}\nbonds {chains}") catch bad { panic("{bad.message()}") }
-  Molecule(listed.atoms, listed.bonds, charge) catch flaw { panic("{flaw.message()}") }
+pub fn parsed(input: Str) -> Molecule {
+  listed = listing.parse(input) catch bad { panic("{bad.message()}") }
+  Molecule(listed.atoms, listed.bonds, listed.charge else 0) catch flaw {
+    panic("{flaw.message()}")
+  }
 }
 
-fn numbers(size: Size) -> Text { List.filled_by(size, at => "{at + 1}").join("-") }
+pub fn molecule_of(symbols: Str, chains: Str, charge: Int = 0) -> Molecule {
+  parsed("atoms {symbols}\nbonds {chains}\ncharge {charge}")
+}
 
 pub fn chain(size: Size, charge: Int = 0) -> Molecule {
-  molecule_of("C ".repeat(size), numbers(size), charge)
+  molecule_of("C ".repeat(size), path(size), charge)
 }
 
 pub fn ring(size: Size, charge: Int = 0) -> Molecule {
-  molecule_of("C ".repeat(size), "{numbers(size)}-1", charge)
+  molecule_of("C ".repeat(size), "{path(size)}-1", charge)
 }
 
-pub fn naphthalene() -> Molecule { molecule_of("C ".repeat(10), "{numbers(10)}-1 5-10") }
-pub fn azulene() -> Molecule { molecule_of("C ".repeat(10), "{numbers(10)}-1 4-10") }
+pub fn naphthalene() -> Molecule { parsed(inputs.naphthalene) }
+pub fn azulene() -> Molecule { parsed(inputs.azulene) }
 pub fn fulvene() -> Molecule { molecule_of("C ".repeat(6), "1-2-3-4-5-1 5-6") }
 pub fn benzyl(charge: Int) -> Molecule { molecule_of("C ".repeat(7), "1-2-3-4-5-6-1-7", charge) }
-
-pub fn buckminsterfullerene() -> Molecule {
-  molecule_of(
-    "C ".repeat(60),
-    "1-2 2-4 3-4 1-5 3-5 1-6 6-7 6-9 8-9 7-10 8-10 2-11 7-12 11-12 11-14 13-14 12-15 "
-      + "13-15 8-16 16-17 16-18 18-19 17-20 19-20 13-21 21-22 21-23 23-24 22-25 24-25 3-26 "
-      + "26-27 26-28 27-29 28-30 29-30 4-31 14-32 31-32 22-33 32-33 27-34 31-34 33-35 34-35 "
-      + "5-36 9-37 36-37 17-38 37-38 28-39 36-39 38-40 39-40 10-41 15-42 41-42 18-43 41-43 "
-      + "23-44 42-44 43-45 44-45 19-46 24-47 45-48 46-48 47-48 47-49 46-50 49-50 25-51 29-52 "
-      + "35-53 51-53 52-53 49-54 51-54 52-55 54-55 20-56 30-57 40-58 56-58 57-58 50-59 56-59 "
-      + "55-60 57-60 59-60",
-  )
-}
+pub fn buckminsterfullerene() -> Molecule { parsed(inputs.example("buckminsterfullerene.txt")) }
 
 // Up to 12 atoms in branches and rings. Half are hydrocarbons, whose levels often tie.
 pub fn random_molecule(seed: u64) -> Molecule {

@@ -1,5 +1,6 @@
 import ./atoms { Atom }
 import ./filling
+import ./inputs
 import ./model
 import ./samples { are_near, azulene, benzyl, chain, molecule_of, naphthalene, ring }
 
@@ -53,7 +54,7 @@ test "a molecule that overshoots settles with smaller steps" {
 }
 
 test "an electron that keeps hopping between two levels never settles" {
-  hopping = molecule_of("C C C C C C", "1-2-3-4-5 2-6", 1)
+  hopping = samples.parsed(inputs.hopping)
   :unsettled(swings, rounds) = settle(hopping, each(100, 101, 5000)) else panic("it settled")
   expect rounds >= 100 and swings.any(swing => swing.high - swing.low > 0.1)
 }
