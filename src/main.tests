@@ -4,8 +4,8 @@ import ./inputs {
   allyl, azulene, benzene, butadiene, carbons, ethylene, hopping, indole, indolyl, naphthalene,
   path, phenol,
 }
-import ./model
 import ./printed
+import ./readme
 
 fn with_tool(scene: fn()) {
   scenarios.run(main, autostart: false, files: [("benzene", benzene)], scene)
@@ -61,7 +61,7 @@ test "benzene, from a file or from standard input" with scenarios {
 }
 
 test "pyrrole's report is the one that README.md shows" with scenarios {
-  shown = model.readme.utf8_lossy().split_text("```\n").get(1) else panic("README.md has no report")
+  shown = readme.block("Pyrrole: ")
   with_tool(() => {
     expect run_command("", input: "name Pyrrole\natoms N: C C C C\nbonds 1-2-3-4-5-1")
       == CommandResult { stdout: shown }
@@ -69,10 +69,7 @@ test "pyrrole's report is the one that README.md shows" with scenarios {
 }
 
 test "so are pyrrole's shares" with scenarios {
-  shown = model.readme.utf8_lossy()
-      .split_text("```\n")
-      .first_where(block => block.starts_with("Largest"))
-    else panic("README.md has no shares")
+  shown = readme.block("Largest share")
   expect_frontier("", "atoms N: C C C C\nbonds 1-2-3-4-5-1", shown.trim_end())
 }
 
@@ -623,10 +620,9 @@ test "the warning follows the count of electrons, wherever the charge is given" 
 test "the ions that README.md lists have all their electrons paired" with scenarios {
   (ion, electrons) =
     each(("Phenoxide", 8), ("Pyrrole's anion", 6), ("A carboxylate", 4), ("Pyridinium", 6))
-  row = model.readme.utf8_lossy().lines().first_where(line => line.starts_with("| {ion} |"))
+  row = readme.table_rows("Ion").first_where(cells => cells[0] == ion)
     else panic("README.md lacks {ion}")
-  [_, _, atoms, bonds, charge, count, _] =
-    row.replace("`", "").split('|').map(cell => "{cell.trim()}") else panic("not an ion's row")
+  [_, atoms, bonds, charge, count] = row else panic("not an ion's row")
   expect count.to_int() == electrons
   with_tool(() => {
     shown = run_command("", input: "atoms {atoms}\nbonds {bonds}\ncharge {charge}").stdout

@@ -2,16 +2,14 @@
 // with the program: it finds the orbitals by Jacobi's rotations, and places one electron at a time.
 // Nor does it share the atoms' parameters, which it reads from the table that README.md publishes.
 import ./molecule { Molecule }
+import ./readme
 
 pub data Parameters { symbol: Text, electrons: Int, max_bonds: Int, h: F64, k: F64, radius: F64 }
 
-pub const readme: [u8] = embed "../README.md"
-
-fn parameters_in(row: Str) -> Parameters? {
-  [_, symbol, _, electrons, max_bonds, h, k, radius, _] =
-    row.split('|').map(cell => cell.trim()) else return none
+fn parameters_in(row: [Text]) -> Parameters? {
+  [symbol, _, electrons, max_bonds, h, k, radius] = row else return none
   Parameters {
-    symbol: symbol.replace("`", ""),
+    symbol,
     electrons: try electrons.to_int(),
     max_bonds: try max_bonds.to_int(),
     h: try h.to_float(),
@@ -20,7 +18,8 @@ fn parameters_in(row: Str) -> Parameters? {
   }
 }
 
-pub const published: List<Parameters> = readme.utf8_lossy().lines().filter_map(parameters_in)
+pub const published: List<Parameters> =
+  readme.table_rows("Atom").map(row => parameters_in(row) else panic("not an atom's row"))
 
 pub fn parameters_of(molecule: Molecule) -> List<Parameters> {
   molecule.atoms.map(atom => {

@@ -91,13 +91,20 @@ pub fn sites(report: Str) -> List<Site> {
 
 pub data Share { rank: Int, label: Text, share: F64 }
 
-// Leaves out the line that may follow the table, about a level with several orbitals.
-pub fn shares(report: Str) -> List<Share> {
-  cells(report, "Largest share").filter(row => row[0] != "That").map(row => Share {
-    rank: row[0].to_int() else panic("{row[0]} isn't a rank"),
-    label: row[1],
-    share: number(row[2]),
-  })
+// The table, and the lines between its last row and the section's end.
+pub data Shares { rows: List<Share>, remarks: List<Text> }
+
+pub fn shares(report: Str) -> Shares {
+  var found = Shares { rows: [], remarks: [] }
+  for row in cells(report, "Largest share") {
+    if found.remarks.is_empty() and row[0].to_int() is some(rank) {
+      found.rows.push(Share { rank, label: row[1], share: number(row[2]) })
+    } else {
+      found.remarks.push(row.join(" "))
+    }
+  }
+
+  found
 }
 
 pub data Swing { label: Text, from: F64, to: F64 }

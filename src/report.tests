@@ -38,14 +38,28 @@ fn expect_bonds(report: Str, molecule: Molecule, wanted: Round) {
   }
 }
 
-fn expect_sites(report: Str, molecule: Molecule, wanted: Round) {
-  (rows, names, kinds) = (printed.sites(report), labels(molecule), model.parameters_of(molecule))
-  expect rows.size == names.size
-  by_atom = names.map(name => rows.first_where(row => row.label == name) else panic("no {name}"))
-  expect are_near(by_atom.map(row => row.charge), wanted.charges, rounding)
+// Checks that a table's rows, each a rank and a label, name every atom once and are in order, and
+// that its heading names those of rank 1. Returns the index of each row's atom.
+fn expect_ranking(report: Str, molecule: Molecule, title: Str, rows: [(Int, Text)]) -> List<Int> {
+  names = labels(molecule)
+  atoms = rows.map(((_, label)) => Int(names.find(label) else panic("{label} isn't an atom")))
+  expect atoms.sorted() == List.filled_by(names.size, at => Int(at))
+  expect List.filled_by(rows.size, at => (rows[at].0, atoms[at])).is_sorted()
 
-  held = List.filled_by(kinds.size, at => F64(kinds[at].electrons) - wanted.charges[at])
-  expect are_near(by_atom.map(row => row.electrons), held, rounding)
+  first = rows.filter(((rank, _)) => rank == 1).map(((_, label)) => label)
+  verdict = if first.size == rows.size { "all alike" } else { first.join(", ") }
+  expect report.contains("\n\n{title}: {verdict}\n")
+  atoms
+}
+
+fn expect_sites(report: Str, molecule: Molecule, wanted: Round) {
+  (rows, kinds) = (printed.sites(report), model.parameters_of(molecule))
+  ranks = rows.map(row => (row.rank, row.label))
+  atoms = expect_ranking(report, molecule, "Most electron-rich sites", ranks)
+  expect are_near(rows.map(row => row.charge), atoms.map(at => wanted.charges[at]), rounding)
+
+  held = atoms.map(at => F64(kinds[at].electrons) - wanted.charges[at])
+  expect are_near(rows.map(row => row.electrons), held, rounding)
   expect (rows.sum(row => row.electrons) - F64(wanted.electrons.sum())).abs()
     <= rounding * F64(rows.size)
 
@@ -57,36 +71,26 @@ fn expect_sites(report: Str, molecule: Molecule, wanted: Round) {
       < row.rank
       <= 1 + poverty.count(other => other < poverty[at] + slack - 1e-9)
   }
-
-  expect rows.map(row => (row.rank, names.find(row.label) else 0)).is_sorted()
-  richest = rows.filter(row => row.rank == 1).map(row => row.label)
-  verdict = if richest.size == rows.size { "all alike" } else { richest.join(", ") }
-  expect report.contains("Most electron-rich sites: {verdict}\n")
 }
 
 fn expect_shares(report: Str, molecule: Molecule, wanted: Round) {
-  title = "\n\nLargest share of the highest occupied orbital"
+  title = "Largest share of the highest occupied orbital"
   if wanted.frontier_shares.is_empty() {
-    expect report.ends_with("{title}: none, with no π electrons\n")
+    expect report.ends_with("\n\n{title}: none, with no π electrons\n")
     return
   }
 
-  (rows, names) = (printed.shares(report), labels(molecule))
-  expect rows.size == names.size
-  by_atom = names.map(name => rows.first_where(row => row.label == name) else panic("no {name}"))
-  expect are_near(by_atom.map(row => row.share), wanted.frontier_shares, rounding)
+  printed.Shares { rows, remarks } = printed.shares(report)
+  atoms = expect_ranking(report, molecule, title, rows.map(row => (row.rank, row.label)))
+  expect are_near(rows.map(row => row.share), atoms.map(at => wanted.frontier_shares[at]), rounding)
   expect rows.all(row => row.rank == 1 + rows.count(other => other.share > row.share))
-  expect rows.map(row => (row.rank, names.find(row.label) else 0)).is_sorted()
-
-  largest = rows.filter(row => row.rank == 1).map(row => row.label)
-  verdict = if largest.size == rows.size { "all alike" } else { largest.join(", ") }
-  expect report.contains("{title}: {verdict}\n")
 
   // The shares are either one orbital's, or say how many orbitals they're the mean of.
   count = wanted.frontier_orbitals
-  remark = "\n  That level has {count} orbitals of equal energy, so each share is their mean.\n"
-  expect report.ends_with(remark) == (count > 1)
-  expect report.count("That level") == if count > 1 { 1 } else { 0 }
+  remark = "That level has {count} orbitals of equal energy, so each share is their mean."
+  expect remarks == if count > 1 { [remark] } else { [] }
+  expect report.ends_with("\n  {remark}\n") == (count > 1)
+  expect report.count("That level") == remarks.size
 }
 
 fn wanted_verdict(energy: F64) -> Text {
@@ -150,10 +154,10 @@ test "renumbering the atoms changes no printed share or rank" (seed: u64, shuffl
     before = printed.shares(ranked_shares(molecule, huckel.solve_plain(molecule)))
     after = printed.shares(ranked_shares(shuffled, huckel.solve_plain(shuffled)))
     (old_names, new_names) = (labels(molecule), labels(shuffled))
-    expect before.size == after.size
-    for row in before {
+    expect before.rows.size == after.rows.size and before.remarks == after.remarks
+    for row in before.rows {
       at = old_names.find(row.label) else panic("no {row.label}")
-      expect after.has(printed.Share { ..row, label: new_names[places[at]] })
+      expect after.rows.has(printed.Share { ..row, label: new_names[places[at]] })
     }
   }
 }
