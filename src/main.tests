@@ -1,5 +1,5 @@
 // These tests run the real main on a simulated machine.
-import server/scenarios { CommandResult, run_command, start_command, write_file }
+import server/scenarios { CommandResult }
 import ./inputs {
   allyl, azulene, benzene, butadiene, carbons, ethylene, hopping, indole, indolyl, naphthalene,
   path, phenol,
@@ -7,15 +7,23 @@ import ./inputs {
 import ./printed
 import ./readme
 
-fn with_tool(scene: fn()) {
-  scenarios.run(main, autostart: false, files: [("benzene", benzene)], scene)
+with scenarios
+
+// Runs one command on a machine of its own, whose disk has `file` under the name molecule.txt.
+pub fn run_tool(arguments: Str, input: Str = "", file: [u8] = []) -> CommandResult {
+  var ran = CommandResult {}
+  scenarios.run(main, autostart: false, files: [("molecule.txt", file)], () => {
+    ran = scenarios.run_command(arguments, input: input)
+  })
+
+  ran
 }
 
 fn refusal(exit_code: u8, message: Str) -> CommandResult {
   CommandResult { exit_code, stderr: "huckel: {message}\n" }
 }
 
-test "benzene, from a file or from standard input" with scenarios {
+test "benzene, from a file or from standard input" {
   expected = """
     Benzene: 6 atoms, 6 bonds, charge 0, 6 π electrons
     Settled after 1 round.
@@ -54,26 +62,22 @@ test "benzene, from a file or from standard input" with scenarios {
 
     """
 
-  with_tool(() => {
-    expect run_command("benzene") == CommandResult { stdout: expected }
-    expect run_command("", input: benzene) == CommandResult { stdout: expected }
-  })
+  expect run_tool("molecule.txt", file: benzene) == CommandResult { stdout: expected }
+  expect run_tool("", input: benzene) == CommandResult { stdout: expected }
 }
 
-test "pyrrole's report is the one that README.md shows" with scenarios {
+test "pyrrole's report is the one that README.md shows" {
   shown = readme.block("Pyrrole: ")
-  with_tool(() => {
-    expect run_command("", input: "name Pyrrole\natoms N: C C C C\nbonds 1-2-3-4-5-1")
-      == CommandResult { stdout: shown }
-  })
+  expect run_tool("", input: "name Pyrrole\natoms N: C C C C\nbonds 1-2-3-4-5-1")
+    == CommandResult { stdout: shown }
 }
 
-test "so are pyrrole's shares" with scenarios {
+test "so are pyrrole's shares" {
   shown = readme.block("Largest share")
   expect_frontier("", "atoms N: C C C C\nbonds 1-2-3-4-5-1", shown.trim_end())
 }
 
-test "the ends of the allyl anion are its richest sites" with scenarios {
+test "the ends of the allyl anion are its richest sites" {
   expected = """
     Most electron-rich sites: C1, C3
       rank  atom  charge  π electrons
@@ -83,20 +87,16 @@ test "the ends of the allyl anion are its richest sites" with scenarios {
 
     """
 
-  with_tool(() => {
-    expect run_command("--plain", input: "{allyl}charge -1").stdout.ends_with(expected)
-  })
+  expect run_tool("--plain", input: "{allyl}charge -1").stdout.ends_with(expected)
 }
 
-test "a bond that its electrons weaken has no bar, and a lone atom has no bonds" with scenarios {
-  with_tool(() => {
-    bicycle = run_command("--plain --charge -2", input: "atoms C C C C\nbonds 1-2-3-4-1 1-3").stdout
-    expect bicycle.contains("C1-C3   -0.379  1.585 Å\n")
-    expect not run_command("", input: "atoms C").stdout.contains("Bond")
-  })
+test "a bond that its electrons weaken has no bar, and a lone atom has no bonds" {
+  bicycle = run_tool("--plain --charge -2", input: "atoms C C C C\nbonds 1-2-3-4-1 1-3").stdout
+  expect bicycle.contains("C1-C3   -0.379  1.585 Å\n")
+  expect not run_tool("", input: "atoms C").stdout.contains("Bond")
 }
 
-test "oscillating charges are reported as unsettled, with no sites ranked" with scenarios {
+test "oscillating charges are reported as unsettled, with no sites ranked" {
   expected = """
     Molecule: 6 atoms, 5 bonds, charge +1, 5 π electrons
     An odd count of π electrons makes this a radical. If you didn't mean one, check the listing:
@@ -119,192 +119,159 @@ test "oscillating charges are reported as unsettled, with no sites ranked" with 
 
     """
 
-  with_tool(() => {
-    ran = run_command("", input: hopping)
-    expect ran == CommandResult { exit_code: 3, stdout: expected }
-    expect not ran.stdout.contains("rich") and not ran.stdout.contains("rank ")
-    expect run_command("--rounds 7", input: hopping).stdout.contains("Unsettled after 7 rounds")
-  })
+  ran = run_tool("", input: hopping)
+  expect ran == CommandResult { exit_code: 3, stdout: expected }
+  expect not ran.stdout.contains("rich") and not ran.stdout.contains("rank ")
+  expect run_tool("--rounds 7", input: hopping).stdout.contains("Unsettled after 7 rounds")
 }
 
-test "feedback shortens butadiene's end bonds, unless it's turned off" with scenarios {
-  with_tool(() => {
-    expect run_command("--plain", input: butadiene).stdout.contains("C1-C2    0.894  1.356 Å")
-    expect run_command("", input: butadiene).stdout.contains("C1-C2    0.944  1.347 Å")
-  })
+test "feedback shortens butadiene's end bonds, unless it's turned off" {
+  expect run_tool("--plain", input: butadiene).stdout.contains("C1-C2    0.894  1.356 Å")
+  expect run_tool("", input: butadiene).stdout.contains("C1-C2    0.944  1.347 Å")
 }
 
-test "a closed shell with a narrow gap shows it" with scenarios {
+test "a closed shell with a narrow gap shows it" {
   input = "atoms {"C C O: N C C C ".repeat(2)}\nbonds 4-3-7-2-8-6-13-1-5 11-10-14-9-1 8-12"
-  with_tool(() => {
-    expect run_command("", input: input).stdout.contains("Closed shell, with a gap of 0.0005|β|")
-  })
+  expect run_tool("", input: input).stdout.contains("Closed shell, with a gap of 0.0005|β|")
 }
 
-test "a ring may cost energy, or hardly matter" with scenarios {
-  with_tool(() => {
-    dianion = run_command("benzene --charge -2").stdout
-    expect dianion.contains(
-      "less stable (antiaromatic).\n  That is -0.087|β| for each π electron.\n"
-        + "  Hückel's rule: 8 π electrons is 4n, not"
-    )
+test "a ring may cost energy, or hardly matter" {
+  dianion = run_tool("molecule.txt --charge -2", file: benzene).stdout
+  expect dianion.contains(
+    "less stable (antiaromatic).\n  That is -0.087|β| for each π electron.\n"
+      + "  Hückel's rule: 8 π electrons is 4n, not"
+  )
 
-    fulvene = run_command("", input: "atoms C C C C C C\nbonds 1-2-3-4-5-1-6").stdout
-    expect fulvene.contains(
-      "+0.020|β|: the ring makes little difference (not aromatic).\n"
-        + "  That is +0.003|β| for each π electron.\n\n"
-    )
-  })
+  fulvene = run_tool("", input: "atoms C C C C C C\nbonds 1-2-3-4-5-1-6").stdout
+  expect fulvene.contains(
+    "+0.020|β|: the ring makes little difference (not aromatic).\n"
+      + "  That is +0.003|β| for each π electron.\n\n"
+  )
 }
 
 const stability = "Ring stability (plain Hückel, against the same bonds with no ring effect)\n"
 
 // All that's printed between the level diagram and the bonds.
 fn about_rings(options: Str, input: Str) -> Text {
-  ran = run_command(options, input: input)
+  ran = run_tool(options, input: input)
   expect ran.exit_code == 0 and ran.stderr.is_empty()
   parts = ran.stdout.split_text("\n\n").list()
   expect parts[1].starts_with("Energy levels") and parts[parts.size - 2].starts_with("Bond")
   parts[2..parts.size - 2].join("\n\n")
 }
 
-test "several rings have a total too" with scenarios {
-  with_tool(() => {
-    expect about_rings("", naphthalene) == stability + """
-        Resonance energy +0.389|β|: the rings make it more stable (aromatic).
-        That is +0.039|β| for each π electron.
-      """
-  })
+test "several rings have a total too" {
+  expect about_rings("", naphthalene) == stability + """
+      Resonance energy +0.389|β|: the rings make it more stable (aromatic).
+      That is +0.039|β| for each π electron.
+    """
 }
 
-test "azulene owes most to its rim" with scenarios {
-  with_tool(() => {
-    expect about_rings("--plain --rings 10", azulene) == stability + """
-        Resonance energy +0.151|β|: the rings make it more stable (aromatic).
-        That is +0.015|β| for each π electron.
+test "azulene owes most to its rim" {
+  expect about_rings("--plain --rings 10", azulene) == stability + """
+      Resonance energy +0.151|β|: the rings make it more stable (aromatic).
+      That is +0.015|β| for each π electron.
+
+    Each ring alone (in |β|; rings affect each other, so these needn't add up)
+      size  effect  verdict       atoms
+         5  +0.022  not aromatic  C1-C2-C3-C4-C10
+         7  +0.008  not aromatic  C4-C5-C6-C7-C8-C9-C10
+        10  +0.148  aromatic      C1-C2-C3-C4-C5-C6-C7-C8-C9-C10
+    """
+}
+
+test "one ring may help while another hurts" {
+  expect about_rings("--plain --rings 7", "atoms C C C C C C C C\nbonds 5-2-7-1-8-4-5 5-6-3-2")
+    == stability + """
+        Resonance energy -0.393|β|: the rings make it less stable (antiaromatic).
+        That is -0.049|β| for each π electron.
 
       Each ring alone (in |β|; rings affect each other, so these needn't add up)
         size  effect  verdict       atoms
-           5  +0.022  not aromatic  C1-C2-C3-C4-C10
-           7  +0.008  not aromatic  C4-C5-C6-C7-C8-C9-C10
-          10  +0.148  aromatic      C1-C2-C3-C4-C5-C6-C7-C8-C9-C10
+           4  -0.444  antiaromatic  C2-C3-C6-C5
+           6  +0.186  aromatic      C1-C7-C2-C5-C4-C8
       """
-  })
 }
 
-test "one ring may help while another hurts" with scenarios {
-  with_tool(() => {
-    expect about_rings("--plain --rings 7", "atoms C C C C C C C C\nbonds 5-2-7-1-8-4-5 5-6-3-2")
-      == stability + """
-          Resonance energy -0.393|β|: the rings make it less stable (antiaromatic).
-          That is -0.049|β| for each π electron.
+test "with feedback, the rings still come from the plain method, and follow --charge" {
+  expect about_rings("--charge -1 --rings 9", indolyl) == stability + """
+      Resonance energy +0.389|β|: the rings make it more stable (aromatic).
+      That is +0.039|β| for each π electron.
 
-        Each ring alone (in |β|; rings affect each other, so these needn't add up)
-          size  effect  verdict       atoms
-             4  -0.444  antiaromatic  C2-C3-C6-C5
-             6  +0.186  aromatic      C1-C7-C2-C5-C4-C8
-        """
-  })
+    Each ring alone (in |β|; rings affect each other, so these needn't add up)
+      size  effect  verdict   atoms
+         5  +0.173  aromatic  C1-C2-C3-C9-N5
+         6  +0.174  aromatic  C3-C4-C6-C7-C8-C9
+         9  +0.137  aromatic  C1-C2-C3-C4-C6-C7-C8-C9-N5
+    """
 }
 
-test "with feedback, the rings still come from the plain method, and follow --charge"
-    with scenarios {
-  with_tool(() => {
-    expect about_rings("--charge -1 --rings 9", indolyl) == stability + """
-        Resonance energy +0.389|β|: the rings make it more stable (aromatic).
-        That is +0.039|β| for each π electron.
+test "a ring that's too large isn't listed" {
+  expect about_rings("--plain --rings 5", benzene) == stability + """
+      Resonance energy +0.273|β|: the ring makes it more stable (aromatic).
+      That is +0.045|β| for each π electron.
+      Hückel's rule: 6 π electrons is 4n + 2.
 
-      Each ring alone (in |β|; rings affect each other, so these needn't add up)
-        size  effect  verdict   atoms
-           5  +0.173  aromatic  C1-C2-C3-C9-N5
-           6  +0.174  aromatic  C3-C4-C6-C7-C8-C9
-           9  +0.137  aromatic  C1-C2-C3-C4-C6-C7-C8-C9-N5
-      """
-  })
-}
-
-test "a ring that's too large isn't listed" with scenarios {
-  with_tool(() => {
-    expect about_rings("--plain --rings 5", benzene) == stability + """
-        Resonance energy +0.273|β|: the ring makes it more stable (aromatic).
-        That is +0.045|β| for each π electron.
-        Hückel's rule: 6 π electrons is 4n + 2.
-
-      Each ring alone (in |β|; rings affect each other, so these needn't add up)
-        No ring has 5 atoms or fewer.
-      """
-  })
+    Each ring alone (in |β|; rings affect each other, so these needn't add up)
+      No ring has 5 atoms or fewer.
+    """
 }
 
 const each_ring = "Each ring alone (in |β|; rings affect each other, so these needn't add up)\n"
 
-test "a chain has no ring to list, however long it is" with scenarios {
-  with_tool(() => {
-    expect about_rings("--plain --rings 1000", carbons(61, path(61)))
-      == each_ring + "  No ring has 1000 atoms or fewer."
-  })
+test "a chain has no ring to list, however long it is" {
+  expect about_rings("--plain --rings 1000", carbons(61, path(61)))
+    == each_ring + "  No ring has 1000 atoms or fewer."
 }
 
-test "a molecule's only ring has its whole resonance energy, at any size" with scenarios {
-  with_tool(() => {
-    shown = about_rings("--plain --rings 3", carbons(61, "3-{path(61)}") + "charge 59")
-    total = printed.figure_after(shown, "Resonance energy ") else panic("no total")
-    expect printed.rings(shown).map(row => (row.effect, row.atoms)) == [(total, "C1-C2-C3")]
-    expect total > 0.05
-  })
+test "a molecule's only ring has its whole resonance energy, at any size" {
+  shown = about_rings("--plain --rings 3", carbons(61, "3-{path(61)}") + "charge 59")
+  total = printed.figure_after(shown, "Resonance energy ") else panic("no total")
+  expect printed.rings(shown).map(row => (row.effect, row.atoms)) == [(total, "C1-C2-C3")]
+  expect total > 0.05
 }
 
-test "a table has at most 100 rows" with scenarios {
+test "a table has at most 100 rows" {
   // A ladder of 15 rungs has 14 rings of 4 atoms, 13 of 6, and so on, which makes 99 up to 24
   // atoms.
   rungs = List.filled_by(14, at => "{at + 1}-{30 - at}").join(" ")
   ladder = carbons(30, "{path(30)} {rungs}")
   one_more = ladder + carbons(3, "1-31-32-33-31")
   two_more = one_more + carbons(3, "30-34-35-36-34")
-  with_tool(() => {
-    expect printed.rings(about_rings("--plain --rings 24", one_more)).size == 100
-    refused = about_rings("--plain --rings 24", two_more)
-    expect refused.starts_with(stability + "  Resonance energy ")
-    expect refused.ends_with("\n\n{each_ring}  More than 100 rings: try a smaller --rings.")
-  })
+  expect printed.rings(about_rings("--plain --rings 24", one_more)).size == 100
+  refused = about_rings("--plain --rings 24", two_more)
+  expect refused.starts_with(stability + "  Resonance energy ")
+  expect refused.ends_with("\n\n{each_ring}  More than 100 rings: try a smaller --rings.")
 }
 
-test "an unsettled report says nothing about rings" with scenarios {
-  with_tool(() => {
-    ran = run_command("--rounds 2 --rings 10", input: azulene)
-    expect ran.exit_code == 3 and ran == run_command("--rounds 2", input: azulene)
-    expect not ran.stdout.contains("Ring") and not ran.stdout.contains("ring")
-  })
+test "an unsettled report says nothing about rings" {
+  ran = run_tool("--rounds 2 --rings 10", input: azulene)
+  expect ran.exit_code == 3 and ran == run_tool("--rounds 2", input: azulene)
+  expect not ran.stdout.contains("Ring") and not ran.stdout.contains("ring")
 }
 
-test "--rings takes a whole number from 3" with scenarios {
-  with_tool(() => {
-    for wrong in ["2", "0", "-3", "3.5", "six", ""] {
-      ran = run_command("benzene --rings {wrong}")
-      expect ran.exit_code == 2 and ran.stdout.is_empty() and ran.stderr.contains("rings")
-    }
-  })
+test "--rings takes a whole number from 3" {
+  for wrong in ["2", "0", "-3", "3.5", "six", ""] {
+    ran = run_tool("molecule.txt --rings {wrong}", file: benzene)
+    expect ran.exit_code == 2 and ran.stdout.is_empty() and ran.stderr.contains("rings")
+  }
 }
 
-test "several rings and 61 atoms are too many" with scenarios {
-  with_tool(() => {
-    for options in ["--plain", "--plain --rings 6"] {
-      expect about_rings(options, inputs.two_rings_and_61_atoms)
-        == stability + "  Not worked out for several rings and more than 60 atoms."
-    }
-  })
+test "several rings and 61 atoms are too many" {
+  for options in ["--plain", "--plain --rings 6"] {
+    expect about_rings(options, inputs.two_rings_and_61_atoms)
+      == stability + "  Not worked out for several rings and more than 60 atoms."
+  }
 }
 
 // Checks that --frontier adds a blank line and `section` to the report, and changes nothing else.
 fn expect_frontier(options: Str, input: Str, section: Str) {
-  with_tool(() => {
-    usual = run_command(options, input: input).stdout
-    expect run_command("--frontier {options}", input: input)
-      == CommandResult { stdout: "{usual}\n{section}\n" }
-  })
+  usual = run_tool(options, input: input).stdout
+  expect run_tool("--frontier {options}", input: input)
+    == CommandResult { stdout: "{usual}\n{section}\n" }
 }
 
-test "pyrrole's highest orbital lies mostly on C2 and C5" with scenarios {
+test "pyrrole's highest orbital lies mostly on C2 and C5" {
   section = """
     Largest share of the highest occupied orbital: C2, C5
       rank  atom  share
@@ -318,7 +285,7 @@ test "pyrrole's highest orbital lies mostly on C2 and C5" with scenarios {
   expect_frontier("", "atoms N: C C C C\nbonds 1-2-3-4-5-1", section)
 }
 
-test "naphthalene's lies next to the shared bond" with scenarios {
+test "naphthalene's lies next to the shared bond" {
   section = """
     Largest share of the highest occupied orbital: C1, C4, C6, C9
       rank  atom  share
@@ -337,7 +304,7 @@ test "naphthalene's lies next to the shared bond" with scenarios {
   expect_frontier("--plain", naphthalene, section)
 }
 
-test "the highest orbital may hold just one electron" with scenarios {
+test "the highest orbital may hold just one electron" {
   section = """
     Largest share of the highest occupied orbital: C1, C3
       rank  atom  share
@@ -349,7 +316,7 @@ test "the highest orbital may hold just one electron" with scenarios {
   expect_frontier("", allyl, section)
 }
 
-test "the shares follow --plain and --charge" with scenarios {
+test "the shares follow --plain and --charge" {
   section = """
     Largest share of the highest occupied orbital: C1, C4
       rank  atom  share
@@ -362,7 +329,7 @@ test "the shares follow --plain and --charge" with scenarios {
   expect_frontier("--plain --charge -1", butadiene, section)
 }
 
-test "--frontier works together with --rings" with scenarios {
+test "--frontier works together with --rings" {
   section = """
     Largest share of the highest occupied orbital: C1, C3
       rank  atom  share
@@ -381,7 +348,7 @@ test "--frontier works together with --rings" with scenarios {
   expect_frontier("--rings 7", azulene, section)
 }
 
-test "the shares miss where indole reacts, as the help says" with scenarios {
+test "the shares miss where indole reacts, as the help says" {
   section = """
     Largest share of the highest occupied orbital: C2
       rank  atom  share
@@ -399,7 +366,7 @@ test "the shares miss where indole reacts, as the help says" with scenarios {
   expect_frontier("", indole, section)
 }
 
-test "the highest orbital may be the top one" with scenarios {
+test "the highest orbital may be the top one" {
   section = """
     Largest share of the highest occupied orbital: all alike
       rank  atom  share
@@ -410,7 +377,7 @@ test "the highest orbital may be the top one" with scenarios {
   expect_frontier("--charge -2", ethylene, section)
 }
 
-test "with no electrons there are no shares" with scenarios {
+test "with no electrons there are no shares" {
   section = """
     Largest share of the highest occupied orbital: none, with no π electrons
     """
@@ -418,7 +385,7 @@ test "with no electrons there are no shares" with scenarios {
   expect_frontier("--charge 2", ethylene, section)
 }
 
-test "benzene's atoms are all alike, though its highest level has two orbitals" with scenarios {
+test "benzene's atoms are all alike, though its highest level has two orbitals" {
   section = """
     Largest share of the highest occupied orbital: all alike
       rank  atom  share
@@ -434,110 +401,87 @@ test "benzene's atoms are all alike, though its highest level has two orbitals" 
   expect_frontier("{each("", "--plain")} --charge {each(-1, 0, 1)}", benzene, section)
 }
 
-test "--frontier changes nothing in an unsettled report, or in a refusal" with scenarios {
+test "--frontier changes nothing in an unsettled report, or in a refusal" {
   (options, exit_code) = each(("", 3), ("--rounds 7 --rings 6", 3), ("--charge 7", 1))
-  with_tool(() => {
-    ran = run_command("--frontier {options}", input: hopping)
-    expect ran.exit_code == exit_code and ran == run_command(options, input: hopping)
-  })
+  ran = run_tool("--frontier {options}", input: hopping)
+  expect ran.exit_code == exit_code and ran == run_tool(options, input: hopping)
 }
 
-test "the help shows --frontier, and says that it can miss" with scenarios {
-  with_tool(() => {
-    help = run_command("--help").stdout.words().list().join(" ")
-    expect help.contains(
-      "--frontier show each atom's share of the highest occupied orbital. The shares are a guide "
-        + "to where a molecule reacts, and can miss: with feedback they put indole's C2 first, "
-        + "though it reacts at C3 --plain"
-    )
-  })
+test "the help shows --frontier, and says that it can miss" {
+  help = run_tool("--help").stdout.words().list().join(" ")
+  expect help.contains(
+    "--frontier show each atom's share of the highest occupied orbital. The shares are a guide "
+      + "to where a molecule reacts, and can miss: with feedback they put indole's C2 first, "
+      + "though it reacts at C3 --plain"
+  )
 }
 
-test "the charge comes from the option, or else from the file" with scenarios {
-  with_tool(() => {
-    cation = "{benzene}charge 1"
-    expect run_command("", input: cation).stdout.contains("charge +1, 5 π electrons")
-    expect run_command("--charge -2", input: cation).stdout.contains("charge -2, 8 π electrons")
-    expect run_command("--charge 0", input: cation).stdout.contains("charge 0, 6 π electrons")
-  })
+test "the charge comes from the option, or else from the file" {
+  cation = "{benzene}charge 1"
+  expect run_tool("", input: cation).stdout.contains("charge +1, 5 π electrons")
+  expect run_tool("--charge -2", input: cation).stdout.contains("charge -2, 8 π electrons")
+  expect run_tool("--charge 0", input: cation).stdout.contains("charge 0, 6 π electrons")
 }
 
-test "a charge after a word processor's line break is read" with scenarios {
-  with_tool(() => {
-    expect run_command("", input: "atoms C C C\nbonds 1-2-3 # allyl\u{2028}charge 1").stdout
-      .starts_with("Molecule: 3 atoms, 2 bonds, charge +1, 2 π electrons\n")
-  })
+test "a charge after a word processor's line break is read" {
+  expect run_tool("", input: "atoms C C C\nbonds 1-2-3 # allyl\u{2028}charge 1").stdout
+    .starts_with("Molecule: 3 atoms, 2 bonds, charge +1, 2 π electrons\n")
 }
 
-test "each refusal has a reason and an exit code" with scenarios {
-  with_tool(() => {
-    write_file("latin1", [u8(0xe9)])
-    expect run_command("latin1") == refusal(1, "the input isn't UTF-8")
-    expect run_command("", input: "") == refusal(1, "the molecule has no atoms")
-    expect run_command("", input: "{benzene}name X")
-      == refusal(1, "line 4: the name is given twice")
-    expect run_command("benzene --charge 7")
-      == refusal(1, "these atoms can only have a charge from -6 to 6")
-    expect run_command("missing") == refusal(2, "\"missing\": no such file or folder")
-    expect run_command("benzene --charge half").exit_code == 2
-    expect run_command("benzene --rounds 0").stderr.contains("must be at least 1")
-    expect run_command("--help").stdout.contains("usage")
-  })
+test "each refusal has a reason and an exit code" {
+  expect run_tool("molecule.txt", file: [u8(0xe9)]) == refusal(1, "the input isn't UTF-8")
+  expect run_tool("", input: "") == refusal(1, "the molecule has no atoms")
+  expect run_tool("", input: "{benzene}name X") == refusal(1, "line 4: the name is given twice")
+  expect run_tool("molecule.txt --charge 7", file: benzene)
+    == refusal(1, "these atoms can only have a charge from -6 to 6")
+  expect run_tool("missing") == refusal(2, "\"missing\": no such file or folder")
+  expect run_tool("molecule.txt --charge half", file: benzene).exit_code == 2
+  expect run_tool("molecule.txt --rounds 0", file: benzene).stderr.contains("must be at least 1")
+  expect run_tool("--help").stdout.contains("usage")
 }
 
-test "a file can't send control characters to the terminal" with scenarios {
-  with_tool(() => {
-    expect run_command("", input: "name a\u{1b}[2J\natoms C").stdout.starts_with("a\u{fffd}[2J: ")
-    expect not run_command("", input: "atoms \u{1b}[2J").stderr.contains("\u{1b}")
-  })
+test "a file can't send control characters to the terminal" {
+  expect run_tool("", input: "name a\u{1b}[2J\natoms C").stdout.starts_with("a\u{fffd}[2J: ")
+  expect not run_tool("", input: "atoms \u{1b}[2J").stderr.contains("\u{1b}")
 }
 
-test "damaged input is solved or refused" (position: u16, new_byte: u8?) with scenarios {
+test "damaged input is solved or refused" (position: u16, new_byte: u8?) {
   var input = copy "name A # b\natoms N: C C C C O\nbonds 1-2-3-4-5-1 2-6\ncharge -1\n".bytes
   index = Int(position) % input.size
   if new_byte is some(byte) { input[index] = byte } else { input.truncate(index) }
-  with_tool(() => {
-    write_file("damaged", input)
-    ran = run_command("damaged")
-    expect ran.exit_code
-      == if ran.stdout.contains("Unsettled") { 3 } else if ran.stdout.is_empty() { 1 } else { 0 }
-    expect ran.stderr.is_empty() != ran.stdout.is_empty()
-  })
+  ran = run_tool("molecule.txt", file: input)
+  expect ran.exit_code
+    == if ran.stdout.contains("Unsettled") { 3 } else if ran.stdout.is_empty() { 1 } else { 0 }
+  expect ran.stderr.is_empty() != ran.stdout.is_empty()
 }
 
-test "a reader that goes away ends the tool with 141" with scenarios {
-  with_tool(() => {
-    process = start_command("benzene")
+test "a reader that goes away ends the tool with 141" {
+  scenarios.run(main, autostart: false, files: [("molecule.txt", benzene)], () => {
+    process = scenarios.start_command("molecule.txt")
     process.close_output()
     expect process.wait_for_exit(1m) == 141
   })
 }
 
-test "buckminsterfullerene owes more to its hexagons than to its pentagons" with scenarios {
-  with_tool(() => {
-    shown = about_rings("--plain --rings 6", inputs.example("buckminsterfullerene.txt"))
-    expect shown.contains(
-      "+1.643|β|: the rings make it more stable (aromatic).\n  That is +0.027|β|"
-    )
-    rows = printed.rings(shown)
-    expect rows.map(row => (row.size, row.effect, row.verdict))
-      == List.filled(12, (5, 0.008, Text("not aromatic")))
-        + List.filled(20, (6, 0.077, Text("aromatic")))
-    expect [0, 11, 12, 31].map(at => rows[at].atoms)
-      == ["C1-C2-C4-C3-C5", "C56-C58-C57-C60-C59", "C1-C2-C11-C12-C7-C6", "C49-C50-C59-C60-C55-C54"]
-  })
+test "buckminsterfullerene owes more to its hexagons than to its pentagons" {
+  shown = about_rings("--plain --rings 6", inputs.example("buckminsterfullerene.txt"))
+  expect shown.contains("+1.643|β|: the rings make it more stable (aromatic).\n  That is +0.027|β|")
+  rows = printed.rings(shown)
+  expect rows.map(row => (row.size, row.effect, row.verdict))
+    == List.filled(12, (5, 0.008, Text("not aromatic")))
+      + List.filled(20, (6, 0.077, Text("aromatic")))
+  expect [0, 11, 12, 31].map(at => rows[at].atoms)
+    == ["C1-C2-C4-C3-C5", "C56-C58-C57-C60-C59", "C1-C2-C11-C12-C7-C6", "C49-C50-C59-C60-C55-C54"]
 }
 
-test "every example settles, but for the one that shows oscillation" with scenarios {
-  with_tool(() => {
-    for (name, contents) in inputs.examples {
-      write_file("example", contents)
-      expect run_command("example").exit_code == if name == "unsettled.txt" { 3 } else { 0 }
-    }
-  })
+test "every example settles, but for the one that shows oscillation" {
+  for (name, contents) in inputs.examples {
+    expect run_tool("molecule.txt", file: contents).exit_code
+      == if name == "unsettled.txt" { 3 } else { 0 }
+  }
 }
 
-test "carbon dioxide comes out as a radical, with a warning" with scenarios {
+test "carbon dioxide comes out as a radical, with a warning" {
   input = "name Carbon dioxide\natoms O C O\nbonds 1-2-3"
   expected = """
     Carbon dioxide: 3 atoms, 2 bonds, charge 0, 3 π electrons
@@ -566,12 +510,10 @@ test "carbon dioxide comes out as a radical, with a warning" with scenarios {
 
     """
 
-  with_tool(() => {
-    expect run_command("--plain", input: input) == CommandResult { stdout: expected }
-  })
+  expect run_tool("--plain", input: input) == CommandResult { stdout: expected }
 }
 
-test "an unsettled report warns of a radical too" with scenarios {
+test "an unsettled report warns of a radical too" {
   input = "name Pyridine less an electron\natoms N C C C C C\nbonds 1-2-3-4-5-6-1\ncharge 1"
   expected = """
     Pyridine less an electron: 6 atoms, 6 bonds, charge +1, 5 π electrons
@@ -595,13 +537,11 @@ test "an unsettled report warns of a radical too" with scenarios {
 
     """
 
-  with_tool(() => {
-    expect run_command("--rounds 1 --frontier", input: input)
-      == CommandResult { exit_code: 3, stdout: expected }
-  })
+  expect run_tool("--rounds 1 --frontier", input: input)
+    == CommandResult { exit_code: 3, stdout: expected }
 }
 
-test "the warning follows the count of electrons, wherever the charge is given" with scenarios {
+test "the warning follows the count of electrons, wherever the charge is given" {
   (options, input, is_radical) = each(
     ("", "{phenol}charge -1", true),
     ("--charge 0", "{phenol}charge -1", false),
@@ -611,26 +551,21 @@ test "the warning follows the count of electrons, wherever the charge is given" 
     ("", "atoms C C C C\nbonds 1-2-3-4-1", false),  // Two unpaired electrons are an even count.
   )
 
-  with_tool(() => {
-    expect run_command(options, input: input).stdout.lines()[1].starts_with("An odd count")
-      == is_radical
-  })
+  expect run_tool(options, input: input).stdout.lines()[1].starts_with("An odd count") == is_radical
 }
 
-test "the ions that README.md lists have all their electrons paired" with scenarios {
+test "the ions that README.md lists have all their electrons paired" {
   (ion, electrons) =
     each(("Phenoxide", 8), ("Pyrrole's anion", 6), ("A carboxylate", 4), ("Pyridinium", 6))
   row = readme.table_rows("Ion").first_where(cells => cells[0] == ion)
     else panic("README.md lacks {ion}")
   [_, atoms, bonds, charge, count] = row else panic("not an ion's row")
   expect count.to_int() == electrons
-  with_tool(() => {
-    shown = run_command("", input: "atoms {atoms}\nbonds {bonds}\ncharge {charge}").stdout
-    expect shown.contains(", {electrons} π electrons\nSettled") and shown.contains("Closed shell")
-  })
+  shown = run_tool("", input: "atoms {atoms}\nbonds {bonds}\ncharge {charge}").stdout
+  expect shown.contains(", {electrons} π electrons\nSettled") and shown.contains("Closed shell")
 }
 
-test "phenol with an extra electron is a radical, whose total can't be compared" with scenarios {
+test "phenol with an extra electron is a radical, whose total can't be compared" {
   input = "name Phenol with an extra electron\n{phenol}charge -1"
   expected = """
     Phenol with an extra electron: 7 atoms, 7 bonds, charge -1, 9 π electrons
@@ -677,12 +612,10 @@ test "phenol with an extra electron is a radical, whose total can't be compared"
 
     """
 
-  with_tool(() => {
-    expect run_command("", input: input) == CommandResult { stdout: expected }
-  })
+  expect run_tool("", input: input) == CommandResult { stdout: expected }
 }
 
-test "phenoxide is aromatic, and its total can't be compared either" with scenarios {
+test "phenoxide is aromatic, and its total can't be compared either" {
   input = "name Phenoxide\natoms O C C C C C C\nbonds 1-2-3-4-5-6-7-2\ncharge -1"
   expected = """
     Phenoxide: 7 atoms, 7 bonds, charge -1, 8 π electrons
@@ -736,24 +669,20 @@ test "phenoxide is aromatic, and its total can't be compared either" with scenar
 
     """
 
-  with_tool(() => {
-    expect run_command("--frontier", input: input) == CommandResult { stdout: expected }
-  })
+  expect run_tool("--frontier", input: input) == CommandResult { stdout: expected }
 }
 
-test "the allyl ions' totals differ only with feedback, which says so" with scenarios {
+test "the allyl ions' totals differ only with feedback, which says so" {
   (charge, alphas, betas) = each((1, "2α", "3.710β"), (-1, "4α", "0.910β"))
   ion = "{allyl}charge {charge}"
-  with_tool(() => {
-    expect run_command("--plain", input: ion).stdout.contains("{alphas} + 2.828β.\n  Closed shell")
-    expect run_command("", input: ion).stdout.contains(
-      "{alphas} + {betas}.\n  With feedback, that sum can't be compared between molecules or "
-        + "charges: use --plain.\n  Closed shell"
-    )
-  })
+  expect run_tool("--plain", input: ion).stdout.contains("{alphas} + 2.828β.\n  Closed shell")
+  expect run_tool("", input: ion).stdout.contains(
+    "{alphas} + {betas}.\n  With feedback, that sum can't be compared between molecules or "
+      + "charges: use --plain.\n  Closed shell"
+  )
 }
 
-test "a total with feedback has its warning, whatever the options and the shell" with scenarios {
+test "a total with feedback has its warning, whatever the options and the shell" {
   (options, input, total) = each(
     ("", naphthalene, "10α + 13.473β"),
     ("--charge -1 --rings 9", indolyl, "10α + 10.928β"),
@@ -764,13 +693,11 @@ test "a total with feedback has its warning, whatever the options and the shell"
     ("--frontier --charge 2", ethylene, "0α + 0.000β"),
   )
 
-  with_tool(() => {
-    expect run_command(options, input: input).stdout
-      .contains("add up to {total}.\n  With feedback, that sum can't be compared")
-  })
+  expect run_tool(options, input: input).stdout
+    .contains("add up to {total}.\n  With feedback, that sum can't be compared")
 }
 
-test "borazine keeps Hückel's rule, but too slightly to be aromatic" with scenarios {
+test "borazine keeps Hückel's rule, but too slightly to be aromatic" {
   input = "name Borazine\natoms B N: B N: B N:\nbonds 1-2-3-4-5-6-1"
   expected = """
     Borazine: 6 atoms, 6 bonds, charge 0, 6 π electrons
@@ -815,13 +742,10 @@ test "borazine keeps Hückel's rule, but too slightly to be aromatic" with scena
 
     """
 
-  with_tool(() => {
-    expect run_command("--rings 6", input: input) == CommandResult { stdout: expected }
-  })
+  expect run_tool("--rings 6", input: input) == CommandResult { stdout: expected }
 }
 
-test "a large ring of carbons is too slight for a verdict, whether it's 4n + 2 or 4n"
-    with scenarios {
+test "a large ring of carbons is too slight for a verdict, whether it's 4n + 2 or 4n" {
   (size, form, is_slight) = each(
     (30, "4n + 2", false),
     (34, "4n + 2", true),
@@ -829,14 +753,12 @@ test "a large ring of carbons is too slight for a verdict, whether it's 4n + 2 o
     (96, "4n, not 4n + 2", true),
   )
   remark = "\n  The rule says which way a ring acts, not how much: here it's under 0.05|β|."
-  with_tool(() => {
-    shown = about_rings("--plain", carbons(size, "{path(size)}-1"))
-    expect shown.contains("(not aromatic)") == is_slight
-    expect shown.ends_with("{size} π electrons is {form}.{if is_slight { remark } else { "" }}")
-  })
+  shown = about_rings("--plain", carbons(size, "{path(size)}-1"))
+  expect shown.contains("(not aromatic)") == is_slight
+  expect shown.ends_with("{size} π electrons is {form}.{if is_slight { remark } else { "" }}")
 }
 
-test "Hückel's rule isn't given for an empty ring" with scenarios {
+test "Hückel's rule isn't given for an empty ring" {
   input = "name An empty ring\natoms C C C\nbonds 1-2-3-1\ncharge 3"
   expected = """
     An empty ring: 3 atoms, 3 bonds, charge +3, 0 π electrons
@@ -867,12 +789,10 @@ test "Hückel's rule isn't given for an empty ring" with scenarios {
 
     """
 
-  with_tool(() => {
-    expect run_command("--plain --frontier", input: input) == CommandResult { stdout: expected }
-  })
+  expect run_tool("--plain --frontier", input: input) == CommandResult { stdout: expected }
 }
 
-test "nor for a full ring" with scenarios {
+test "nor for a full ring" {
   input = "name A full ring\natoms C C C\nbonds 1-2-3-1\ncharge -3"
   expected = """
     A full ring: 3 atoms, 3 bonds, charge -3, 6 π electrons
@@ -902,12 +822,10 @@ test "nor for a full ring" with scenarios {
 
     """
 
-  with_tool(() => {
-    expect run_command("--plain", input: input) == CommandResult { stdout: expected }
-  })
+  expect run_tool("--plain", input: input) == CommandResult { stdout: expected }
 }
 
-test "the benzene anion's shares are the mean of two orbitals, though one is empty" with scenarios {
+test "the benzene anion's shares are the mean of two orbitals, though one is empty" {
   input = "name Benzene anion\n{carbons(6, "1-2-3-4-5-6-1")}charge -1"
   expected = """
     Benzene anion: 6 atoms, 6 bonds, charge -1, 7 π electrons
@@ -959,7 +877,5 @@ test "the benzene anion's shares are the mean of two orbitals, though one is emp
 
     """
 
-  with_tool(() => {
-    expect run_command("--frontier", input: input) == CommandResult { stdout: expected }
-  })
+  expect run_tool("--frontier", input: input) == CommandResult { stdout: expected }
 }
