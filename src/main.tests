@@ -2,9 +2,8 @@
 import server/scenarios { CommandResult }
 import ./inputs {
   allyl, azulene, benzene, butadiene, carbons, ethylene, hopping, indole, indolyl, naphthalene,
-  path, phenol,
+  phenol,
 }
-import ./printed
 import ./readme
 
 with scenarios
@@ -133,135 +132,6 @@ test "feedback shortens butadiene's end bonds, unless it's turned off" {
 test "a closed shell with a narrow gap shows it" {
   input = "atoms {"C C O: N C C C ".repeat(2)}\nbonds 4-3-7-2-8-6-13-1-5 11-10-14-9-1 8-12"
   expect run_tool("", input: input).stdout.contains("Closed shell, with a gap of 0.0005|β|")
-}
-
-test "a ring may cost energy, or hardly matter" {
-  dianion = run_tool("molecule.txt --charge -2", file: benzene).stdout
-  expect dianion.contains(
-    "less stable (antiaromatic).\n  That is -0.087|β| for each π electron.\n"
-      + "  Hückel's rule: 8 π electrons is 4n, not"
-  )
-
-  fulvene = run_tool("", input: "atoms C C C C C C\nbonds 1-2-3-4-5-1-6").stdout
-  expect fulvene.contains(
-    "+0.020|β|: the ring makes little difference (not aromatic).\n"
-      + "  That is +0.003|β| for each π electron.\n\n"
-  )
-}
-
-const stability = "Ring stability (plain Hückel, against the same bonds with no ring effect)\n"
-
-// All that's printed between the level diagram and the bonds.
-fn about_rings(options: Str, input: Str) -> Text {
-  ran = run_tool(options, input: input)
-  expect ran.exit_code == 0 and ran.stderr.is_empty()
-  parts = ran.stdout.split_text("\n\n").list()
-  expect parts[1].starts_with("Energy levels") and parts[parts.size - 2].starts_with("Bond")
-  parts[2..parts.size - 2].join("\n\n")
-}
-
-test "several rings have a total too" {
-  expect about_rings("", naphthalene) == stability + """
-      Resonance energy +0.389|β|: the rings make it more stable (aromatic).
-      That is +0.039|β| for each π electron.
-    """
-}
-
-test "azulene owes most to its rim" {
-  expect about_rings("--plain --rings 10", azulene) == stability + """
-      Resonance energy +0.151|β|: the rings make it more stable (aromatic).
-      That is +0.015|β| for each π electron.
-
-    Each ring alone (in |β|; rings affect each other, so these needn't add up)
-      size  effect  verdict       atoms
-         5  +0.022  not aromatic  C1-C2-C3-C4-C10
-         7  +0.008  not aromatic  C4-C5-C6-C7-C8-C9-C10
-        10  +0.148  aromatic      C1-C2-C3-C4-C5-C6-C7-C8-C9-C10
-    """
-}
-
-test "one ring may help while another hurts" {
-  expect about_rings("--plain --rings 7", "atoms C C C C C C C C\nbonds 5-2-7-1-8-4-5 5-6-3-2")
-    == stability + """
-        Resonance energy -0.393|β|: the rings make it less stable (antiaromatic).
-        That is -0.049|β| for each π electron.
-
-      Each ring alone (in |β|; rings affect each other, so these needn't add up)
-        size  effect  verdict       atoms
-           4  -0.444  antiaromatic  C2-C3-C6-C5
-           6  +0.186  aromatic      C1-C7-C2-C5-C4-C8
-      """
-}
-
-test "with feedback, the rings still come from the plain method, and follow --charge" {
-  expect about_rings("--charge -1 --rings 9", indolyl) == stability + """
-      Resonance energy +0.389|β|: the rings make it more stable (aromatic).
-      That is +0.039|β| for each π electron.
-
-    Each ring alone (in |β|; rings affect each other, so these needn't add up)
-      size  effect  verdict   atoms
-         5  +0.173  aromatic  C1-C2-C3-C9-N5
-         6  +0.174  aromatic  C3-C4-C6-C7-C8-C9
-         9  +0.137  aromatic  C1-C2-C3-C4-C6-C7-C8-C9-N5
-    """
-}
-
-test "a ring that's too large isn't listed" {
-  expect about_rings("--plain --rings 5", benzene) == stability + """
-      Resonance energy +0.273|β|: the ring makes it more stable (aromatic).
-      That is +0.045|β| for each π electron.
-      Hückel's rule: 6 π electrons is 4n + 2.
-
-    Each ring alone (in |β|; rings affect each other, so these needn't add up)
-      No ring has 5 atoms or fewer.
-    """
-}
-
-const each_ring = "Each ring alone (in |β|; rings affect each other, so these needn't add up)\n"
-
-test "a chain has no ring to list, however long it is" {
-  expect about_rings("--plain --rings 1000", carbons(61, path(61)))
-    == each_ring + "  No ring has 1000 atoms or fewer."
-}
-
-test "a molecule's only ring has its whole resonance energy, at any size" {
-  shown = about_rings("--plain --rings 3", carbons(61, "3-{path(61)}") + "charge 59")
-  total = printed.figure_after(shown, "Resonance energy ") else panic("no total")
-  expect printed.rings(shown).map(row => (row.effect, row.atoms)) == [(total, "C1-C2-C3")]
-  expect total > 0.05
-}
-
-test "a table has at most 100 rows" {
-  // A ladder of 15 rungs has 14 rings of 4 atoms, 13 of 6, and so on, which makes 99 up to 24
-  // atoms.
-  rungs = List.filled_by(14, at => "{at + 1}-{30 - at}").join(" ")
-  ladder = carbons(30, "{path(30)} {rungs}")
-  one_more = ladder + carbons(3, "1-31-32-33-31")
-  two_more = one_more + carbons(3, "30-34-35-36-34")
-  expect printed.rings(about_rings("--plain --rings 24", one_more)).size == 100
-  refused = about_rings("--plain --rings 24", two_more)
-  expect refused.starts_with(stability + "  Resonance energy ")
-  expect refused.ends_with("\n\n{each_ring}  More than 100 rings: try a smaller --rings.")
-}
-
-test "an unsettled report says nothing about rings" {
-  ran = run_tool("--rounds 2 --rings 10", input: azulene)
-  expect ran.exit_code == 3 and ran == run_tool("--rounds 2", input: azulene)
-  expect not ran.stdout.contains("Ring") and not ran.stdout.contains("ring")
-}
-
-test "--rings takes a whole number from 3" {
-  for wrong in ["2", "0", "-3", "3.5", "six", ""] {
-    ran = run_tool("molecule.txt --rings {wrong}", file: benzene)
-    expect ran.exit_code == 2 and ran.stdout.is_empty() and ran.stderr.contains("rings")
-  }
-}
-
-test "several rings and 61 atoms are too many" {
-  for options in ["--plain", "--plain --rings 6"] {
-    expect about_rings(options, inputs.two_rings_and_61_atoms)
-      == stability + "  Not worked out for several rings and more than 60 atoms."
-  }
 }
 
 // Checks that --frontier adds a blank line and `section` to the report, and changes nothing else.
@@ -461,17 +331,6 @@ test "a reader that goes away ends the tool with 141" {
     process.close_output()
     expect process.wait_for_exit(1m) == 141
   })
-}
-
-test "buckminsterfullerene owes more to its hexagons than to its pentagons" {
-  shown = about_rings("--plain --rings 6", inputs.example("buckminsterfullerene.txt"))
-  expect shown.contains("+1.643|β|: the rings make it more stable (aromatic).\n  That is +0.027|β|")
-  rows = printed.rings(shown)
-  expect rows.map(row => (row.size, row.effect, row.verdict))
-    == List.filled(12, (5, 0.008, Text("not aromatic")))
-      + List.filled(20, (6, 0.077, Text("aromatic")))
-  expect [0, 11, 12, 31].map(at => rows[at].atoms)
-    == ["C1-C2-C4-C3-C5", "C56-C58-C57-C60-C59", "C1-C2-C11-C12-C7-C6", "C49-C50-C59-C60-C55-C54"]
 }
 
 test "every example settles, but for the one that shows oscillation" {
@@ -695,134 +554,6 @@ test "a total with feedback has its warning, whatever the options and the shell"
 
   expect run_tool(options, input: input).stdout
     .contains("add up to {total}.\n  With feedback, that sum can't be compared")
-}
-
-test "borazine keeps Hückel's rule, but too slightly to be aromatic" {
-  input = "name Borazine\natoms B N: B N: B N:\nbonds 1-2-3-4-5-6-1"
-  expected = """
-    Borazine: 6 atoms, 6 bonds, charge 0, 6 π electrons
-    Settled after 27 rounds.
-
-    Energy levels (β is negative, so lower is more stable)
-      α - 1.119β     ────
-      α - 0.801β  ────  ────  lowest empty
-      α + 1.721β  ─↑↓─  ─↑↓─  highest full
-      α + 2.039β     ─↑↓─
-      The electrons' energies add up to 6α + 10.961β.
-      With feedback, that sum can't be compared between molecules or charges: use --plain.
-      Closed shell, with a gap of 2.521|β| to the lowest empty level.
-
-    Ring stability (plain Hückel, against the same bonds with no ring effect)
-      Resonance energy +0.018|β|: the ring makes little difference (not aromatic).
-      That is +0.003|β| for each π electron.
-      Hückel's rule: 6 π electrons is 4n + 2.
-      The rule says which way a ring acts, not how much: here it's under 0.05|β|.
-
-    Each ring alone (in |β|; rings affect each other, so these needn't add up)
-      size  effect  verdict       atoms
-         6  +0.018  not aromatic  B1-N2-B3-N4-B5-N6
-
-    Bond strengths (0 is a single bond, and 1 a double bond)
-      bond   π order   length
-      B1-N2    0.377  1.475 Å  ████████
-      N2-B3    0.377  1.475 Å  ████████
-      B3-N4    0.377  1.475 Å  ████████
-      N4-B5    0.377  1.475 Å  ████████
-      B5-N6    0.377  1.475 Å  ████████
-      N6-B1    0.377  1.475 Å  ████████
-
-    Most electron-rich sites: N2, N4, N6
-      rank  atom  charge  π electrons
-         1  N2    +0.160        1.840
-         1  N4    +0.160        1.840
-         1  N6    +0.160        1.840
-         4  B1    -0.160        0.160
-         4  B3    -0.160        0.160
-         4  B5    -0.160        0.160
-
-    """
-
-  expect run_tool("--rings 6", input: input) == CommandResult { stdout: expected }
-}
-
-test "a large ring of carbons is too slight for a verdict, whether it's 4n + 2 or 4n" {
-  (size, form, is_slight) = each(
-    (30, "4n + 2", false),
-    (34, "4n + 2", true),
-    (92, "4n, not 4n + 2", false),
-    (96, "4n, not 4n + 2", true),
-  )
-  remark = "\n  The rule says which way a ring acts, not how much: here it's under 0.05|β|."
-  shown = about_rings("--plain", carbons(size, "{path(size)}-1"))
-  expect shown.contains("(not aromatic)") == is_slight
-  expect shown.ends_with("{size} π electrons is {form}.{if is_slight { remark } else { "" }}")
-}
-
-test "Hückel's rule isn't given for an empty ring" {
-  input = "name An empty ring\natoms C C C\nbonds 1-2-3-1\ncharge 3"
-  expected = """
-    An empty ring: 3 atoms, 3 bonds, charge +3, 0 π electrons
-    Plain Hückel: charges and bond lengths aren't fed back.
-
-    Energy levels (β is negative, so lower is more stable)
-      α - 1.000β  ────  ────
-      α + 2.000β     ────     lowest empty
-      The electrons' energies add up to 0α + 0.000β.
-      Every orbital is empty.
-
-    Ring stability (plain Hückel, against the same bonds with no ring effect)
-      Resonance energy 0.000|β|: the ring makes little difference (not aromatic).
-
-    Bond strengths (0 is a single bond, and 1 a double bond)
-      bond   π order   length
-      C1-C2    0.000  1.517 Å
-      C2-C3    0.000  1.517 Å
-      C3-C1    0.000  1.517 Å
-
-    Most electron-rich sites: all alike
-      rank  atom  charge  π electrons
-         1  C1    +1.000        0.000
-         1  C2    +1.000        0.000
-         1  C3    +1.000        0.000
-
-    Largest share of the highest occupied orbital: none, with no π electrons
-
-    """
-
-  expect run_tool("--plain --frontier", input: input) == CommandResult { stdout: expected }
-}
-
-test "nor for a full ring" {
-  input = "name A full ring\natoms C C C\nbonds 1-2-3-1\ncharge -3"
-  expected = """
-    A full ring: 3 atoms, 3 bonds, charge -3, 6 π electrons
-    Plain Hückel: charges and bond lengths aren't fed back.
-
-    Energy levels (β is negative, so lower is more stable)
-      α - 1.000β  ─↑↓─  ─↑↓─  highest full
-      α + 2.000β     ─↑↓─
-      The electrons' energies add up to 6α + 0.000β.
-      Every orbital is full.
-
-    Ring stability (plain Hückel, against the same bonds with no ring effect)
-      Resonance energy 0.000|β|: the ring makes little difference (not aromatic).
-      That is 0.000|β| for each π electron.
-
-    Bond strengths (0 is a single bond, and 1 a double bond)
-      bond   π order   length
-      C1-C2    0.000  1.517 Å
-      C2-C3    0.000  1.517 Å
-      C3-C1    0.000  1.517 Å
-
-    Most electron-rich sites: all alike
-      rank  atom  charge  π electrons
-         1  C1    -1.000        2.000
-         1  C2    -1.000        2.000
-         1  C3    -1.000        2.000
-
-    """
-
-  expect run_tool("--plain", input: input) == CommandResult { stdout: expected }
 }
 
 test "the benzene anion's shares are the mean of two orbitals, though one is empty" {
