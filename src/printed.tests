@@ -1,5 +1,12 @@
 // Reads a report back, so that tests can check what a user sees.
 
+// This is a copy of the program's text, so that a slip in that one can't change what tests expect.
+pub const radical_warning = """
+  An odd count of π electrons makes this a radical. If you didn't mean one, check the listing:
+    The charge only counts π electrons, so phenoxide has O, not O:, and pyridinium N:, not N.
+    Two double bonds on one atom, as in carbon dioxide, are beyond this method.
+  """
+
 // The rows under the heading that starts with `heading`, up to the next blank line.
 fn section(report: Str, heading: Str) -> List<Str> {
   lines = report.lines()

@@ -245,12 +245,7 @@ fn every_report(molecule: Molecule, seed: u64) -> List<Text> {
 }
 
 test "a report warns of a radical just when its electrons can't all pair up" (seed: u64) {
-  warning = """
-    An odd count of π electrons makes this a radical. If you didn't mean one, check the listing:
-      The charge only counts π electrons, so phenoxide has O, not O:, and pyridinium N:, not N.
-      Two double bonds on one atom, as in carbon dioxide, are beyond this method.
-    """
-
+  warning = printed.radical_warning
   molecule = samples.random_molecule(seed)
   is_radical = model.plain(molecule).electrons.count(count => count == 1) % 2 == 1
   for report in every_report(molecule, seed) {
