@@ -1,8 +1,7 @@
-// These tests run the real main on a simulated machine.
+// Runs the real main on a simulated machine. The tests here are about reading the input, refusing
+// it and exiting. Those in command/ are about the report, with a file for each subject.
 import server/scenarios { CommandResult }
-import ./inputs { allyl, benzene, butadiene, hopping }
-import ./readme
-import ./printed
+import ./inputs { allyl, benzene }
 
 with scenarios
 
@@ -18,111 +17,6 @@ pub fn run_tool(arguments: Str, input: Str = "", file: [u8] = []) -> CommandResu
 
 fn refusal(exit_code: u8, message: Str) -> CommandResult {
   CommandResult { exit_code, stderr: "huckel: {message}\n" }
-}
-
-test "benzene, from a file or from standard input" {
-  expected = """
-    Benzene: 6 atoms, 6 bonds, charge 0, 6 π electrons
-    Settled after 1 round.
-
-    Energy levels (β is negative, so lower is more stable)
-      α - 2.000β     ────
-      α - 1.000β  ────  ────  lowest empty
-      α + 1.000β  ─↑↓─  ─↑↓─  highest full
-      α + 2.000β     ─↑↓─
-      The electrons' energies add up to 6α + 8.000β.
-      With feedback, that sum can't be compared between molecules or charges: use --plain.
-      Closed shell, with a gap of 2.000|β| to the lowest empty level.
-
-    Ring stability (plain Hückel, against the same bonds with no ring effect)
-      Resonance energy +0.273|β|: the ring makes it more stable (aromatic).
-      That is +0.045|β| for each π electron.
-      Hückel's rule: 6 π electrons is 4n + 2.
-
-    Bond strengths (0 is a single bond, and 1 a double bond)
-      bond   π order   length
-      C1-C2    0.667  1.397 Å  █████████████
-      C2-C3    0.667  1.397 Å  █████████████
-      C3-C4    0.667  1.397 Å  █████████████
-      C4-C5    0.667  1.397 Å  █████████████
-      C5-C6    0.667  1.397 Å  █████████████
-      C6-C1    0.667  1.397 Å  █████████████
-
-    Most electron-rich sites: all alike
-      rank  atom  charge  π electrons
-         1  C1     0.000        1.000
-         1  C2     0.000        1.000
-         1  C3     0.000        1.000
-         1  C4     0.000        1.000
-         1  C5     0.000        1.000
-         1  C6     0.000        1.000
-
-    """
-
-  expect run_tool("molecule.txt", file: benzene) == CommandResult { stdout: expected }
-  expect run_tool("", input: benzene) == CommandResult { stdout: expected }
-}
-
-test "pyrrole's report is the one that README.md shows" {
-  shown = readme.block("Pyrrole: ")
-  expect run_tool("", input: "name Pyrrole\natoms N: C C C C\nbonds 1-2-3-4-5-1")
-    == CommandResult { stdout: shown }
-}
-
-test "the ends of the allyl anion are its richest sites" {
-  expected = """
-    Most electron-rich sites: C1, C3
-      rank  atom  charge  π electrons
-         1  C1    -0.500        1.500
-         1  C3    -0.500        1.500
-         3  C2     0.000        1.000
-
-    """
-
-  expect run_tool("--plain", input: "{allyl}charge -1").stdout.ends_with(expected)
-}
-
-test "a bond that its electrons weaken has no bar, and a lone atom has no bonds" {
-  bicycle = run_tool("--plain --charge -2", input: "atoms C C C C\nbonds 1-2-3-4-1 1-3").stdout
-  expect bicycle.contains("C1-C3   -0.379  1.585 Å\n")
-  expect not run_tool("", input: "atoms C").stdout.contains("Bond")
-}
-
-test "oscillating charges are reported as unsettled, with no sites ranked" {
-  expected = """
-    Molecule: 6 atoms, 5 bonds, charge +1, 5 π electrons
-    {printed.radical_warning}
-    Unsettled after 1,000 rounds: the charges and bond lengths still disagree with the orbitals,
-    so no sites are ranked.
-
-    How the charges moved in the later half of the rounds
-      atom    from      to
-      C1    +0.056  +0.472
-      C2    +0.066  +0.069
-      C3    -0.048  +0.407
-      C4    +0.068  +0.074
-      C5    -0.035  +0.344
-      C6    +0.056  +0.472
-
-    Wide swings mean that the charges oscillate. If they're narrow, try more --rounds.
-    --plain shows the levels without any feedback.
-
-    """
-
-  ran = run_tool("", input: hopping)
-  expect ran == CommandResult { exit_code: 3, stdout: expected }
-  expect not ran.stdout.contains("rich") and not ran.stdout.contains("rank ")
-  expect run_tool("--rounds 7", input: hopping).stdout.contains("Unsettled after 7 rounds")
-}
-
-test "feedback shortens butadiene's end bonds, unless it's turned off" {
-  expect run_tool("--plain", input: butadiene).stdout.contains("C1-C2    0.894  1.356 Å")
-  expect run_tool("", input: butadiene).stdout.contains("C1-C2    0.944  1.347 Å")
-}
-
-test "a closed shell with a narrow gap shows it" {
-  input = "atoms {"C C O: N C C C ".repeat(2)}\nbonds 4-3-7-2-8-6-13-1-5 11-10-14-9-1 8-12"
-  expect run_tool("", input: input).stdout.contains("Closed shell, with a gap of 0.0005|β|")
 }
 
 test "the charge comes from the option, or else from the file" {
@@ -170,11 +64,4 @@ test "a reader that goes away ends the tool with 141" {
     process.close_output()
     expect process.wait_for_exit(1m) == 141
   })
-}
-
-test "every example settles, but for the one that shows oscillation" {
-  for (name, contents) in inputs.examples {
-    expect run_tool("molecule.txt", file: contents).exit_code
-      == if name == "unsettled.txt" { 3 } else { 0 }
-  }
 }

@@ -297,7 +297,7 @@ test "Hückel's rule is only given where it applies, and is explained beside \"n
   expect_huckels_rule(samples.random_molecule(seed), seed)
 }
 
-test "that holds for each small ring of carbons, from empty to full" {
+test "Hückel's rule is given where it applies in each small ring of carbons, from empty to full" {
   size = each(3..=6)
   expect_huckels_rule(samples.ring(size, each(-size..=size)), 0)
 }

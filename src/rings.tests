@@ -37,7 +37,7 @@ test "for one ring, the matching polynomial gives the same levels" (seed: u64) {
   )
 }
 
-test "only a molecule with a ring has one" {
+test "a chain has no resonance energy, and only one ring with nothing attached is bare" {
   expect energy(chain(6)) is none
   expect is_bare_ring(ring(5)) and not is_bare_ring(fulvene()) and not is_bare_ring(chain(3))
   expect not is_bare_ring(naphthalene())

@@ -123,7 +123,7 @@ test "charges that swing chaotically have the same ranges in any order" {
   expect_same_when_renumbered(molecule, each(1, 2))
 }
 
-test "so do those of a molecule whose unlike atoms have the same distances and neighbors" {
+test "chaotic ranges are the same in any order, even if unlike atoms look alike" {
   molecule =
     molecule_of("C C C C B B B B C C C C", "5-6-7-8-5 5-10 6-9 7-11 8-12 1-9-4-10-2-11-3-12-1", -2)
   expect settle(molecule) is :unsettled(_, _)
@@ -147,7 +147,7 @@ test "rounding errors don't bend a symmetric molecule" {
 }
 
 // In some orders of their atoms, each of these once swung from side to side and never settled.
-test "nor do they when two levels stay a hair apart" {
+test "rounding errors don't bend a molecule whose levels stay a hair apart" {
   molecule = each(
     molecule_of("C C C C C S: C ".repeat(2), "3-2-1-8-9-10 2-4-5-6 5-7 9-11-12-13 12-14"),
     molecule_of(
@@ -165,7 +165,7 @@ test "nor do they when two levels stay a hair apart" {
   expect_same_when_renumbered(molecule, u64(shuffle))
 }
 
-test "nor when the plain method's levels start a hair apart" {
+test "rounding errors don't bend a molecule whose plain levels start a hair apart" {
   square = molecule_of(
     "F C C C C C ".repeat(4),
     "1-2-3-6-4-2 7-8-9-12-10-8 13-14-15-18-16-14 19-20-21-24-22-20 4-5-11-17-23-5 10-11 16-17 22-23",
@@ -176,7 +176,7 @@ test "nor when the plain method's levels start a hair apart" {
   expect are_near(swings.map(swing => swing.high), turned.map(swing => swing.high), 1e-6)
 }
 
-test "bonds are kept alike too" {
+test "bonds that are twins are kept alike, so that their molecule settles" {
   molecule = molecule_of("C N: O: C C C ".repeat(2), "4-3-2-1-5-6-7-8-9-10 1-12-11-2 5-8 7-11")
   expect settle(samples.renumbered(molecule, u64(each(0..8))).0) is :settled(_, _)
 }

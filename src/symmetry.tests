@@ -98,7 +98,7 @@ test "in the standard order, every listing of a molecule is the same" (seed: u64
   expect in_standard_order(samples.renumbered(molecule, shuffle).0) == in_standard_order(molecule)
 }
 
-test "so is every listing of one whose atoms all have the same neighbors" {
+test "in the standard order, listings are the same even if all atoms have the same neighbors" {
   molecule = each(
     ring(12),
     molecule_of("C ".repeat(8), "1-2-3-4-1-5-6-7-8-5 2-6 3-7 4-8"),
@@ -108,7 +108,7 @@ test "so is every listing of one whose atoms all have the same neighbors" {
   expect in_standard_order(shuffled) == in_standard_order(molecule)
 }
 
-test "so is every listing of one whose atoms may only look alike" (seed: u64) {
+test "in the standard order, listings are the same even if atoms only look alike" (seed: u64) {
   for shuffle in 0..20 {
     molecule = samples.random_look_alikes(seed +% u64(shuffle))
     shuffled = samples.renumbered(molecule, u64(shuffle)).0
