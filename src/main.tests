@@ -26,6 +26,57 @@ test "the charge comes from the option, or else from the file" {
   expect run_tool("--charge 0", input: cation).stdout.contains("charge 0, 6 π electrons")
 }
 
+test "a file's lines may be split, commented and in any order, and --charge overrides it" {
+  file = """
+    # The anion, unless --charge says otherwise.
+    name Cyclopentadienyl
+    bonds 1-2-3  # half of the ring
+    atoms C C C
+
+    atoms C C
+    bonds 3-4-5-1
+    charge -1
+
+    """
+
+  expected = """
+    Cyclopentadienyl: 5 atoms, 5 bonds, charge +1, 4 π electrons
+    Settled after 1 round.
+
+    Energy levels (β is negative, so lower is more stable)
+      α - 1.209β  ────  ────  lowest empty
+      α + 0.849β  ─↑──  ─↑──  partly filled
+      α + 2.121β     ─↑↓─     highest full
+      The electrons' energies add up to 4α + 5.939β.
+      With feedback, that sum can't be compared between molecules or charges: use --plain.
+      Open shell, with 2 unpaired electrons.
+
+    Ring stability (plain Hückel, against the same bonds with no ring effect)
+      Resonance energy -0.919|β|: the ring makes it less stable (antiaromatic).
+      That is -0.230|β| for each π electron.
+      Hückel's rule: 4 π electrons is 4n, not 4n + 2.
+
+    Bond strengths (0 is a single bond, and 1 a double bond)
+      bond   π order   length
+      C1-C2    0.524  1.423 Å  ██████████
+      C2-C3    0.524  1.423 Å  ██████████
+      C3-C4    0.524  1.423 Å  ██████████
+      C4-C5    0.524  1.423 Å  ██████████
+      C5-C1    0.524  1.423 Å  ██████████
+
+    Most electron-rich sites: all alike
+      rank  atom  charge  π electrons
+         1  C1    +0.200        0.800
+         1  C2    +0.200        0.800
+         1  C3    +0.200        0.800
+         1  C4    +0.200        0.800
+         1  C5    +0.200        0.800
+
+    """
+
+  expect run_tool("molecule.txt --charge 1", file: file) == CommandResult { stdout: expected }
+}
+
 test "a charge after a word processor's line break is read" {
   expect run_tool("", input: "atoms C C C\nbonds 1-2-3 # allyl\u{2028}charge 1").stdout
     .starts_with("Molecule: 3 atoms, 2 bonds, charge +1, 2 π electrons\n")
@@ -41,6 +92,12 @@ test "each refusal has a reason and an exit code" {
   expect run_tool("molecule.txt --charge half", file: benzene).exit_code == 2
   expect run_tool("molecule.txt --rounds 0", file: benzene).stderr.contains("must be at least 1")
   expect run_tool("--help").stdout.contains("usage")
+}
+
+test "furan without its colon is refused, with a hint to write one" {
+  input = "name Furan, without its colon\natoms O C C C C\nbonds 1-2-3-4-5-1\n"
+  expect run_tool("", input: input)
+    == refusal(1, "O1 can have at most 1 bond; if it brings a lone pair, write O:")
 }
 
 test "a file can't send control characters to the terminal" {

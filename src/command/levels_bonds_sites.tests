@@ -78,3 +78,73 @@ test "benzene's report is the same from a file and from standard input" {
   expect run_tool("molecule.txt", file: benzene) == CommandResult { stdout: expected }
   expect run_tool("", input: benzene) == CommandResult { stdout: expected }
 }
+
+test "the methyl anion has one full orbital, which is all on its one atom" {
+  input = "name Methyl anion\natoms C\ncharge -1\n"
+  expected = """
+    Methyl anion: 1 atom, 0 bonds, charge -1, 2 π electrons
+    Settled after 1 round.
+
+    Energy levels (β is negative, so lower is more stable)
+      α - 1.400β  ─↑↓─  highest full
+      The electrons' energies add up to 2α - 2.800β.
+      With feedback, that sum can't be compared between molecules or charges: use --plain.
+      Every orbital is full.
+
+    Most electron-rich sites: all alike
+      rank  atom  charge  π electrons
+         1  C1    -1.000        2.000
+
+    Largest share of the highest occupied orbital: all alike
+      rank  atom  share
+         1  C1    1.000
+
+    """
+
+  expect run_tool("--frontier", input: input) == CommandResult { stdout: expected }
+}
+
+test "the bicyclobutadiene dianion's bridge has a negative order" {
+  input = "name Bicyclobutadiene dianion\natoms C C C C\nbonds 1-2-3-4-1 1-3\ncharge -2\n"
+  expected = """
+    Bicyclobutadiene dianion: 4 atoms, 5 bonds, charge -2, 6 π electrons
+    Plain Hückel: charges and bond lengths aren't fed back.
+
+    Energy levels (β is negative, so lower is more stable)
+      α - 1.562β  ────  lowest empty
+      α - 1.000β  ─↑↓─  highest full
+      α + 0.000β  ─↑↓─
+      α + 2.562β  ─↑↓─
+      The electrons' energies add up to 6α + 3.123β.
+      Closed shell, with a gap of 0.562|β| to the lowest empty level.
+
+    Ring stability (plain Hückel, against the same bonds with no ring effect)
+      Resonance energy -1.148|β|: the rings make it less stable (antiaromatic).
+      That is -0.191|β| for each π electron.
+
+    Bond strengths (0 is a single bond, and 1 a double bond)
+      bond   π order   length
+      C1-C2    0.485  1.430 Å  ██████████
+      C2-C3    0.485  1.430 Å  ██████████
+      C3-C4    0.485  1.430 Å  ██████████
+      C4-C1    0.485  1.430 Å  ██████████
+      C1-C3   -0.379  1.585 Å
+
+    Most electron-rich sites: C1, C3
+      rank  atom  charge  π electrons
+         1  C1    -0.621        1.621
+         1  C3    -0.621        1.621
+         3  C2    -0.379        1.379
+         3  C4    -0.379        1.379
+
+    Largest share of the highest occupied orbital: C1, C3
+      rank  atom  share
+         1  C1    0.500
+         1  C3    0.500
+         3  C2    0.000
+         3  C4    0.000
+
+    """
+
+  expect run_tool("--plain --frontier", input: input) == CommandResult { stdout: expected }
+}

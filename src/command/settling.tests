@@ -44,3 +44,29 @@ test "oscillating charges are reported as unsettled, with no sites ranked" {
   expect not ran.stdout.contains("rich") and not ran.stdout.contains("rank ")
   expect run_tool("--rounds 7", input: hopping).stdout.contains("Unsettled after 7 rounds")
 }
+
+test "--rounds sets how long a run oscillates, and which rounds its ranges cover" {
+  input = "name A branched radical cation\n{hopping}"
+  expected = """
+    A branched radical cation: 6 atoms, 5 bonds, charge +1, 5 π electrons
+    {printed.radical_warning}
+    Unsettled after 20 rounds: the charges and bond lengths still disagree with the orbitals,
+    so no sites are ranked.
+
+    How the charges moved in the later half of the rounds
+      atom    from      to
+      C1    +0.056  +0.471
+      C2    +0.067  +0.070
+      C3    -0.047  +0.404
+      C4    +0.069  +0.074
+      C5    -0.036  +0.344
+      C6    +0.056  +0.471
+
+    Wide swings mean that the charges oscillate. If they're narrow, try more --rounds.
+    --plain shows the levels without any feedback.
+
+    """
+
+  expect run_tool("--rounds 20 --rings 6", input: input)
+    == CommandResult { exit_code: 3, stdout: expected }
+}
