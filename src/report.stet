@@ -6,12 +6,11 @@ import ./figures
 import ./huckel { Solution }
 import ./molecule { Bond, Molecule }
 import ./ring_search { Ring, RingSize }
-import ./rings
+import ./rings { Verdict }
 import ./settling { Outcome, Rounds, Swing }
 import ./sites { Site }
 
-const full_bar = 20            // The length of the bar for a π bond order of 1.
-const slight_resonance = 0.05  // In |β|. Fulvene, which isn't aromatic, has 0.02.
+const full_bar = 20  // The length of the bar for a π bond order of 1.
 const max_ring_rows = 100
 
 // The report for the textbook method, which solves the matrix once. With `rings_up_to`, either
@@ -119,38 +118,46 @@ fn indented_table(rows: [List<Text>], alignments: [unicode.Align]) -> Text {
   unicode.format_table(rows, alignments).lines().map(line => "  {line.trim_end()}\n").join("")
 }
 
-table Verdict  | term: Str      | outcome: Str {
-  aromatic     | "aromatic"     | "it more stable"
-  antiaromatic | "antiaromatic" | "it less stable"
-  not_aromatic | "not aromatic" | "little difference"
+table verdict_term(verdict: Verdict) -> Str {
+  :aromatic     => "aromatic"
+  :antiaromatic => "antiaromatic"
+  :not_aromatic => "not aromatic"
 }
 
-fn verdict_on(energy: F64) -> Verdict {
-  if energy.abs() < slight_resonance { return :not_aromatic }
-  if energy > 0.0 { :aromatic } else { :antiaromatic }
+table what_rings_make(verdict: Verdict) -> Str {
+  :aromatic     => "it more stable"
+  :antiaromatic => "it less stable"
+  :not_aromatic => "little difference"
 }
 
 const stability_heading =
   "Ring stability (plain Hückel, against the same bonds with no ring effect)\n"
 
 fn ring_sections(molecule: Molecule, rings_up_to: RingSize?) -> Text {
+  // A table lists every ring within the size that was asked for, and nothing else.
+  claim before ring_table(shown_for, listed, _) {
+    shown_for == molecule and rings_up_to is some(max_size) and every ring: Ring {
+      listed.has(ring) == ring_search.is_ring(molecule, ring, max_size)
+    }
+  }
+
   if rings.is_too_large(molecule) {
     return stability_heading
       + "  Not worked out for several rings and more than {rings.max_atoms} atoms.\n"
   }
 
-  max_size = rings_up_to else return total_only(molecule)
-  found = ring_search.find(molecule, max_size, max_ring_rows)
-  (stability, body) = if found.is_empty() {
-    (total_only(molecule), "  No ring has {max_size} atoms or fewer.\n")
-  } else if found.size > max_ring_rows {
-    (total_only(molecule), "  More than {max_ring_rows} rings: try a smaller --rings.\n")
+  found = rings_up_to.map(size => ring_search.find(molecule, size, max_ring_rows)) else []
+  are_too_many = found.size > max_ring_rows
+  resonance = rings.resonance(molecule, if are_too_many { [] } else { found })
+  stability = resonance.total.map(total => ring_stability(molecule, total)) else ""
+
+  max_size = rings_up_to else return stability
+  body = if found.is_empty() {
+    "  No ring has {max_size} atoms or fewer.\n"
+  } else if are_too_many {
+    "  More than {max_ring_rows} rings: try a smaller --rings.\n"
   } else {
-    resonance = rings.resonance(molecule, found) else panic("a ring was found")
-    (
-      ring_stability(molecule, resonance.total),
-      ring_table(molecule, max_size, found, resonance.effects),
-    )
+    ring_table(molecule, found, resonance.effects)
   }
 
   joined([
@@ -159,17 +166,8 @@ fn ring_sections(molecule: Molecule, rings_up_to: RingSize?) -> Text {
   ])
 }
 
-fn total_only(molecule: Molecule) -> Text {
-  resonance = rings.resonance(molecule, []) else return ""
-  ring_stability(molecule, resonance.total)
-}
-
-fn ring_table(molecule: Molecule, max_size: RingSize, listed: [Ring], effects: [F64]) -> Text {
-  // Every ring within the size is listed exactly once, and nothing else is.
-  proved require every ring: Ring {
-    listed.has(ring) == ring_search.is_ring(molecule, ring, max_size)
-  }
-
+fn ring_table(molecule: Molecule, listed: [Ring], effects: [F64]) -> Text {
+  // The limit is written out, so that raising `max_ring_rows` can't loosen this too.
   proved require listed.all_distinct(ring => ring) and 1 <= listed.size <= 100
 
   var rows: List<List<Text>> = [["size", "effect", "verdict", "atoms"]]
@@ -177,7 +175,7 @@ fn ring_table(molecule: Molecule, max_size: RingSize, listed: [Ring], effects: [
     rows.push([
       "{ring.size}",
       figures.signed(effects[at]),
-      verdict_on(effects[at]).term,
+      verdict_term(rings.verdict_on(effects[at])),
       ring.map(atom => molecule.label(atom)).join("-"),
     ])
   }
@@ -187,23 +185,24 @@ fn ring_table(molecule: Molecule, max_size: RingSize, listed: [Ring], effects: [
 
 fn ring_stability(molecule: Molecule, energy: F64) -> Text {
   subject = if rings.has_several(molecule) { "the rings make" } else { "the ring makes" }
-  verdict = verdict_on(energy)
+  verdict = rings.verdict_on(energy)
   var text: Text = stability_heading
   text.add("  Resonance energy {figures.signed(energy)}|β|: ")
-  text.add("{subject} {verdict.outcome} ({verdict.term}).\n")
-  if molecule.electrons > 0 {
-    share = energy / F64(molecule.electrons)
-    text.add("  That is {figures.signed(share)}|β| for each π electron.\n")
+  text.add("{subject} {what_rings_make(verdict)} ({verdict_term(verdict)}).\n")
+  if rings.per_electron(molecule, energy) is some(per_electron) {
+    text.add("  That is {figures.signed(per_electron)}|β| for each π electron.\n")
   }
 
-  // A ring does nothing if every orbital is empty, or every orbital is full.
-  can_act = 0 < molecule.electrons < 2 * molecule.atoms.size
-  if rings.is_bare_ring(molecule) and can_act and molecule.electrons % 2 == 0 {
-    form = if molecule.electrons % 4 == 2 { "4n + 2" } else { "4n, not 4n + 2" }
+  if rings.huckels_rule(molecule) is some(count) {
+    form = match count {
+      :four_n_plus_two => "4n + 2"
+      :four_n => "4n, not 4n + 2"
+    }
+
     text.add("  Hückel's rule: {molecule.electrons} π electrons is {form}.\n")
     if verdict == :not_aromatic {
       text.add("  The rule says which way a ring acts, not how much: ")
-      text.add("here it's under {slight_resonance}|β|.\n")
+      text.add("here it's under {rings.slight_resonance}|β|.\n")
     }
   }
 

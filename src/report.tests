@@ -112,9 +112,9 @@ fn expect_resonance(report: Str, molecule: Molecule) {
   total = printed.figure_after(report, "Resonance energy ") else panic("no total")
   expect total.is_near(wanted, rounding) and report.contains("({wanted_verdict(wanted)}).\n")
 
-  share = printed.figure_after(report, "That is ")
-  expect (share is none) == (molecule.electrons == 0)
-  if share is some(shown) {
+  per_electron = printed.figure_after(report, "That is ")
+  expect (per_electron is none) == (molecule.electrons == 0)
+  if per_electron is some(shown) {
     expect shown.is_near(wanted / F64(molecule.electrons), rounding)
   }
 }
@@ -189,23 +189,25 @@ test "a plain report doesn't say that it settled" {
     == "Plain Hückel: charges and bond lengths aren't fed back."
 }
 
+fn stability_of(molecule: Molecule) -> Text { ring_sections(molecule, none) }
+
 test "a ring that gains or loses a little over 0.05|β| gets a verdict" {
-  expect total_only(molecule_of("C ".repeat(8), "1-2-3-4-5-6-1-7 2-8"))
+  expect stability_of(molecule_of("C ".repeat(8), "1-2-3-4-5-6-1-7 2-8"))
     .contains("+0.059|β|: the ring makes it more stable (aromatic)")
-  expect total_only(molecule_of("C ".repeat(8), "1-2-3-4-1-5 2-6 3-7 4-8"))
+  expect stability_of(molecule_of("C ".repeat(8), "1-2-3-4-1-5 2-6 3-7 4-8"))
     .contains("-0.072|β|: the ring makes it less stable (antiaromatic)")
 }
 
 test "Hückel's rule is only mentioned for an even number of electrons" {
   charge = each(-2..=2)
-  expect total_only(samples.ring(6, charge)).contains("Hückel's rule") == (charge % 2 == 0)
+  expect stability_of(samples.ring(6, charge)).contains("Hückel's rule") == (charge % 2 == 0)
 }
 
-test "the energy is shared out before it's rounded, unless there are no electrons" {
+test "the energy for each electron is worked out before rounding, unless there are none" {
   // 0.273 / 6 would round to 0.046.
-  expect total_only(samples.ring(6)).contains("That is +0.045|β| for each π electron.\n")
-  expect total_only(samples.ring(3, 2)).contains("That is +0.268|β| for each π electron.\n")
-  expect total_only(samples.ring(3, 3)).ends_with("(not aromatic).\n")
+  expect stability_of(samples.ring(6)).contains("That is +0.045|β| for each π electron.\n")
+  expect stability_of(samples.ring(3, 2)).contains("That is +0.268|β| for each π electron.\n")
+  expect stability_of(samples.ring(3, 3)).ends_with("(not aromatic).\n")
 }
 
 test "several rings are worked out up to 60 atoms, and one ring beyond that" {

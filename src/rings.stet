@@ -1,4 +1,4 @@
-// Measures how much a molecule gains or loses by having rings.
+// Measures how much a molecule gains or loses by having rings, and what a chemist would call that.
 import graph
 import ./eigen
 import ./filling { Filling }
@@ -10,6 +10,9 @@ import ./ring_search { Ring }
 // With several rings, the time can grow exponentially with the atoms.
 pub const max_atoms = 60
 
+// In |β|. Anything less makes little difference: fulvene, which isn't aromatic, has 0.02.
+pub const slight_resonance = 0.05
+
 // The molecule is connected, so it's a tree until it has as many bonds as atoms.
 fn has_any(molecule: Molecule) -> Bool { molecule.bonds.size >= molecule.atoms.size }
 pub fn has_several(molecule: Molecule) -> Bool { molecule.bonds.size > molecule.atoms.size }
@@ -18,18 +21,17 @@ pub fn is_too_large(molecule: Molecule) -> Bool {
   has_several(molecule) and molecule.atoms.size > max_atoms
 }
 
-// Both are in |β|, and say how much deeper the electrons lie than they would with the same atoms
-// and bonds if nothing could travel all the way around a ring.
+// Both are in |β|, and say how much deeper the electrons lie in the plain method than they would
+// with the same atoms and bonds if nothing could travel all the way around a ring.
 pub data Resonance {
-  total: F64,          // In the plain method. This is the topological resonance energy.
+  total: F64?,         // The topological resonance energy, or none if there's no ring.
   effects: List<F64>,  // For each ring that was asked about, if they could go around just that one.
 }
 
-// It's none if there's no ring.
-pub fn resonance(molecule: Molecule, listed: [Ring]) -> Resonance? {
+pub fn resonance(molecule: Molecule, listed: [Ring]) -> Resonance {
   require not is_too_large(molecule)
 
-  if not has_any(molecule) { return none }
+  if not has_any(molecule) { return Resonance { total: none, effects: [] } }
 
   plain = huckel.solve_plain(molecule).filling
   if not has_several(molecule) {
@@ -68,8 +70,36 @@ fn gain(molecule: Molecule, levels: Filling, reference: Filling) -> F64 {
   filling.in_betas(levels.total_depth() - reference.total_depth())
 }
 
-// Whether the molecule is one ring with nothing attached, which is what Hückel's rule is about.
-pub fn is_bare_ring(molecule: Molecule) -> Bool {
+// For comparing molecules of different sizes. It's none if there are no electrons.
+pub fn per_electron(molecule: Molecule, energy: F64) -> F64? {
+  if molecule.electrons == 0 { none } else { energy / F64(molecule.electrons) }
+}
+
+pub type Verdict = aromatic | antiaromatic | not_aromatic
+
+// What a resonance energy, or one ring's effect, amounts to.
+pub fn verdict_on(energy: F64) -> Verdict {
+  if energy.abs() < slight_resonance { return :not_aromatic }
+  if energy > 0.0 { :aromatic } else { :antiaromatic }
+}
+
+pub type ElectronCount = four_n | four_n_plus_two
+
+// How Hückel's rule counts the electrons, or none if the rule doesn't apply.
+pub fn huckels_rule(molecule: Molecule) -> ElectronCount? {
+  // A ring does nothing if every orbital is empty, or every orbital is full.
+  can_act = 0 < molecule.electrons < 2 * molecule.atoms.size
+  if not (is_bare_ring(molecule) and can_act) { return none }
+
+  match molecule.electrons % 4 {
+    0 => :four_n
+    2 => :four_n_plus_two
+    else => none
+  }
+}
+
+// Whether the molecule is one ring with nothing attached.
+fn is_bare_ring(molecule: Molecule) -> Bool {
   var bond_counts = List.filled(molecule.atoms.size, 0)
   for bond in molecule.bonds {
     bond_counts[bond.from] += 1

@@ -3,7 +3,7 @@ import ./ring_model
 import ./ring_search
 import ./samples { chain, fulvene, molecule_of, naphthalene, ring }
 
-fn resonance_energy(molecule: Molecule) -> F64? { resonance(molecule, [])?.total }
+fn resonance_energy(molecule: Molecule) -> F64? { resonance(molecule, []).total }
 
 fn energy(molecule: Molecule) -> Text? { resonance_energy(molecule).map(figures.signed) }
 
@@ -56,16 +56,30 @@ test "it doesn't matter which bond closes the ring" {
     == energy(molecule_of("Cl C N: C C C", "2-3-4-5-6-2-1"))
 }
 
+test verdict_on {
+  0.05    => :aromatic
+  0.0499  => :not_aromatic
+  -0.0499 => :not_aromatic
+  -0.05   => :antiaromatic
+}
+
+test huckels_rule {
+  ring(6)       => :four_n_plus_two
+  ring(6, 2)    => :four_n
+  ring(6, 1)    => none
+  ring(3, 3)    => none
+  ring(3, -3)   => none
+  fulvene()     => none
+  naphthalene() => none
+}
+
 fn all_rings(molecule: Molecule) -> List<Ring> { ring_search.find(molecule, 60, 1000) }
 
 test "each ring's effect agrees with the model" (seed: u64) {
   molecule = samples.random_molecule(seed)
   listed = all_rings(molecule)
-  found = resonance(molecule, listed) else {
-    expect listed.is_empty()
-    return
-  }
-
+  found = resonance(molecule, listed)
+  if found.total is none { expect listed.is_empty() }
   expect samples.are_near(
     found.effects,
     listed.map(ring => ring_model.effect(molecule, ring)),
