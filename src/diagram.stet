@@ -10,9 +10,13 @@ table picture(electrons: Occupancy) -> Str {
   2 => "─↑↓─"
 }
 
-pub fn draw(filled: Filling, has_feedback: Bool) -> Text {
-  claim if has_feedback { result.contains("that sum can't be compared") }
+// It's in two parts, so that a report can put a remark under the total.
+pub data Drawing {
+  levels: Text,  // The heading, a line for each level, and the electrons' total energy.
+  shell: Text,   // The line that says whether the shell is open or closed.
+}
 
+pub fn draw(filled: Filling) -> Drawing {
   levels = filled.levels()
   places = places_to_tell_apart(levels.map(level => filled.depths[level.start]))
   widest = levels.map(level => level.size()).max() else 0
@@ -28,12 +32,7 @@ pub fn draw(filled: Filling, has_feedback: Bool) -> Text {
 
   total = energy_text("{filled.electrons.sum()}α", filled.total_depth(), figures.usual_places)
   text.add("  The electrons' energies add up to {total}.\n")
-  if has_feedback {
-    text.add("  With feedback, that sum can't be compared between molecules or charges: ")
-    text.add("use --plain.\n")
-  }
-
-  text + "  {shell_summary(filled, places)}\n"
+  Drawing { levels: text, shell: "  {shell_summary(filled, places)}\n" }
 }
 
 // Two levels that printed alike would seem to break the rule about filling singly.

@@ -1,7 +1,12 @@
 import ./printed
 
+fn whole_text(filled: Filling) -> Text {
+  drawing = draw(filled)
+  drawing.levels + drawing.shell
+}
+
 fn drawn(betas: [F64], electrons: Size) -> List<Text> {
-  draw(filling.fill(betas.map(filling.depth_of), electrons), has_feedback: false)
+  whole_text(filling.fill(betas.map(filling.depth_of), electrons))
     .lines()[1..]
     .map(line => "{line}")
 }
@@ -34,7 +39,7 @@ test "there's an arrow for each electron, and a line for each orbital" (steps: L
   var depths: List<Depth> = [0]
   for step in steps { depths.push(depths[depths.size - 1] - step) }
   electrons = Int(n) % (2 * depths.size + 1)
-  text = draw(filling.fill(depths, electrons), has_feedback: false)
+  text = whole_text(filling.fill(depths, electrons))
   expect text.count("↑") + text.count("↓") == electrons
   expect text.count(" ─") == depths.size
 
@@ -44,7 +49,7 @@ test "there's an arrow for each electron, and a line for each orbital" (steps: L
 
 test "levels just over a millionth apart are told apart, wherever they fall" {
   lower = each(0, 499, 500, 501, -500, 999_999_500)
-  lines = draw(filling.fill([lower + 1001, lower], 2), has_feedback: false).lines()
+  lines = whole_text(filling.fill([lower + 1001, lower], 2)).lines()
   expect lines[1].cut_text("β").0 != lines[2].cut_text("β").0
   expect lines[1].ends_with("lowest empty") and lines[2].ends_with("highest full")
 }
@@ -52,9 +57,7 @@ test "levels just over a millionth apart are told apart, wherever they fall" {
 test "a closed shell's gap is never shown as 0, however narrow it is and wherever it falls" {
   gap = each(1001, 4999, 20_000, 499_000, 3_000_000, 2_000_000_000)
   middle = each(0, 5000, 50_000, 500_000, -500_000, 231_500_000)
-  shown = printed.gap(
-    draw(filling.fill([middle + gap - gap / 2, middle - gap / 2], 2), has_feedback: false)
-  )
+  shown = printed.gap(whole_text(filling.fill([middle + gap - gap / 2, middle - gap / 2], 2)))
   wanted = F64(gap) / 1e9
   expect shown > 0.0 and (shown - wanted).abs() <= min(wanted, 0.0005)
 }

@@ -63,7 +63,7 @@ fn run(options: Options) -> u8 {
   claim before huckel.solve(solved, _) { last Molecule.new returned checked and solved == checked }
 
   // What's reported is what settling found.
-  claim before report.repeated(_, reported, outcome, _, _) {
+  claim before report.repeated(_, reported, outcome, _) {
     last settling.settle(solved, _) returned found
       and reported == solved
       and identical(outcome, found)
@@ -110,14 +110,15 @@ fn run(options: Options) -> u8 {
     fail Failure { exit_code: bad_molecule, message: flaw.message() }
   }
 
+  extras = report.Extras { rings_up_to: options.rings, frontier: options.frontier }
   if options.plain {
     solution = huckel.solve_plain(molecule)
-    print(report.plain(name, molecule, solution, options.rings, options.frontier))
+    print(report.plain(name, molecule, solution, extras))
     return 0
   }
 
   outcome = settling.settle(molecule, options.rounds)
-  print(report.repeated(name, molecule, outcome, options.rings, options.frontier))
+  print(report.repeated(name, molecule, outcome, extras))
   if outcome is :settled(_, _) { 0 } else { unsettled }
 }
 

@@ -13,35 +13,40 @@ import ./sites { Site }
 const full_bar = 20  // The length of the bar for a π bond order of 1.
 const max_ring_rows = 100
 
-// The report for the textbook method, which solves the matrix once. With `rings_up_to`, either
-// report lists the rings of at most that many atoms. With `frontier`, it ends with the atoms'
-// shares of the highest occupied orbital.
+// The sections that a report only has if they're asked for.
+pub data Extras {
+  rings_up_to: RingSize? = none,  // A table of the rings of at most this many atoms.
+  frontier: Bool = false,         // The atoms' shares of the highest occupied orbital.
+}
+
+// The report for the textbook method, which solves the matrix once.
 pub fn plain(
   name: Str,
   molecule: Molecule,
   solution: Solution,
-  rings_up_to: RingSize? = none,
-  frontier: Bool = false,
+  extras: Extras = Extras {},
 ) -> Text {
+  drawing = diagram.draw(solution.filling)
   heading(name, molecule)
     + "Plain Hückel: charges and bond lengths aren't fed back.\n\n"
-    + results(molecule, solution, rings_up_to, frontier, has_feedback: false)
+    + drawing.levels
+    + drawing.shell
+    + below_diagram(molecule, solution, extras)
 }
 
+// The report for the method with feedback.
 pub fn repeated(
   name: Str,
   molecule: Molecule,
   outcome: Outcome,
-  rings_up_to: RingSize? = none,
-  frontier: Bool = false,
+  extras: Extras = Extras {},
 ) -> Text {
   claim if outcome is :unsettled(_, _) { sites.rank never called }
   claim if outcome is :unsettled(_, _) { sites.rank_shares never called }
   claim if outcome is :unsettled(_, _) { unsettled_charges returned _ }
 
   heading(name, molecule) + match outcome {
-    :settled(solution, rounds) => "Settled after {rounds.with_noun("round", "rounds")}.\n\n"
-      + results(molecule, solution, rings_up_to, frontier, has_feedback: true)
+    :settled(solution, rounds) => settled_results(molecule, solution, rounds, extras)
     :unsettled(swings, rounds) => unsettled_charges(molecule, swings, rounds)
   }
 }
@@ -52,15 +57,18 @@ pub proof fn frontier_only_adds(
   molecule: Molecule,
   solution: Solution,
   outcome: Outcome,
-  rings_up_to: RingSize?,
+  extras: Extras,
 ) {
-  claim if plain(name, molecule, solution, rings_up_to, false) returns usual
-      and plain(name, molecule, solution, rings_up_to, true) returns longer {
+  spec without = Extras { ..extras, frontier: false }
+  spec with_shares = Extras { ..extras, frontier: true }
+
+  claim if plain(name, molecule, solution, without) returns usual
+      and plain(name, molecule, solution, with_shares) returns longer {
     longer == usual + "\n" + ranked_shares(molecule, solution)
   }
 
-  claim if repeated(name, molecule, outcome, rings_up_to, false) returns usual
-      and repeated(name, molecule, outcome, rings_up_to, true) returns longer {
+  claim if repeated(name, molecule, outcome, without) returns usual
+      and repeated(name, molecule, outcome, with_shares) returns longer {
     match outcome {
       :settled(found, _) => longer == usual + "\n" + ranked_shares(molecule, found)
       :unsettled(_, _) => longer == usual
@@ -68,31 +76,31 @@ pub proof fn frontier_only_adds(
   }
 }
 
-fn results(
-  molecule: Molecule,
-  solution: Solution,
-  rings_up_to: RingSize?,
-  frontier: Bool,
-  has_feedback: Bool,
-) -> Text {
-  claim if has_feedback { result.contains("that sum can't be compared") }
+fn settled_results(molecule: Molecule, solution: Solution, rounds: Rounds, extras: Extras) -> Text {
+  // `run`, in main.stet, builds on this to claim that no total with feedback lacks its warning.
+  claim result.contains("that sum can't be compared")
 
-  usual = joined([
-    diagram.draw(solution.filling, has_feedback),
-    ring_sections(molecule, rings_up_to),
+  drawing = diagram.draw(solution.filling)
+  "Settled after {rounds.with_noun("round", "rounds")}.\n\n"
+    + drawing.levels
+    + "  With feedback, that sum can't be compared between molecules or charges: use --plain.\n"
+    + drawing.shell
+    + below_diagram(molecule, solution, extras)
+}
+
+fn below_diagram(molecule: Molecule, solution: Solution, extras: Extras) -> Text {
+  usual = "\n" + joined([
+    ring_sections(molecule, extras.rings_up_to),
     bond_strengths(molecule, solution.density.orders),
     ranked_sites(molecule, solution.density.charges),
   ])
 
-  if frontier { usual + "\n" + ranked_shares(molecule, solution) } else { usual }
+  if extras.frontier { usual + "\n" + ranked_shares(molecule, solution) } else { usual }
 }
 
+// Puts a blank line between the sections that aren't empty.
 fn joined(sections: [Text]) -> Text {
-  claim if sections.first() is some(first) { result.starts_with(first) }
-
-  kept = sections.filter(section => not section.is_empty())
-  prove if kept.size > 0 { kept.join("\n").starts_with(kept[0]) }
-  kept.join("\n")
+  sections.filter(section => not section.is_empty()).join("\n")
 }
 
 const radical_warning = """

@@ -129,13 +129,13 @@ fn expect_shows(report: Str, molecule: Molecule, wanted: Round) {
 fn expect_reports_match_model(molecule: Molecule) {
   (solved, textbook) = (huckel.solve_plain(molecule), model.plain(molecule))
   expect_shows(plain("M", molecule, solved), molecule, textbook)
-  expect_shares(plain("M", molecule, solved, frontier: true), molecule, textbook)
+  expect_shares(plain("M", molecule, solved, Extras { frontier: true }), molecule, textbook)
 
   outcome = settling.settle(molecule)
   if outcome is :settled(solution, _) {
     wanted = model.round(molecule, solution.density.charges, solution.density.orders)
     expect_shows(repeated("M", molecule, outcome), molecule, wanted)
-    expect_shares(repeated("M", molecule, outcome, frontier: true), molecule, wanted)
+    expect_shares(repeated("M", molecule, outcome, Extras { frontier: true }), molecule, wanted)
   }
 }
 
@@ -222,7 +222,7 @@ test "several rings are worked out up to 60 atoms, and one ring beyond that" {
 test "a table shows the rings and effects that the model finds" (seed: u64, size: u8) {
   (molecule, _) = samples.renumbered(samples.random_molecule(seed), seed)
   max_size = 3 + Int(size) % 10
-  report = plain("M", molecule, huckel.solve_plain(molecule), max_size)
+  report = plain("M", molecule, huckel.solve_plain(molecule), Extras { rings_up_to: max_size })
   expect_resonance(report, molecule)
 
   (rows, wanted, names) =
@@ -240,9 +240,9 @@ test "a table shows the rings and effects that the model finds" (seed: u64, size
 fn every_report(molecule: Molecule, seed: u64) -> List<Text> {
   [molecule, samples.renumbered(molecule, seed).0].flat_map(listed => [
     plain("M", listed, huckel.solve_plain(listed)),
-    plain("M", listed, huckel.solve_plain(listed), 12, true),
-    repeated("M", listed, settling.settle(listed, 200), none, true),
-    repeated("M", listed, settling.settle(listed, 1), 6),
+    plain("M", listed, huckel.solve_plain(listed), Extras { rings_up_to: 12, frontier: true }),
+    repeated("M", listed, settling.settle(listed, 200), Extras { frontier: true }),
+    repeated("M", listed, settling.settle(listed, 1), Extras { rings_up_to: 6 }),
   ])
 }
 
@@ -307,7 +307,7 @@ test "Hückel's rule is given where it applies in each small ring of carbons, fr
 test "symmetric molecules' shares say when they're a mean, however they're numbered" (seed: u64) {
   for molecule in [samples.random_look_alikes(seed), samples.ring(3 + Int(seed % 6), 1)] {
     (shuffled, _) = samples.renumbered(molecule, seed)
-    report = plain("M", shuffled, huckel.solve_plain(shuffled), frontier: true)
+    report = plain("M", shuffled, huckel.solve_plain(shuffled), Extras { frontier: true })
     expect_shares(report, shuffled, model.plain(shuffled))
   }
 }
