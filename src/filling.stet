@@ -96,10 +96,10 @@ pub fn fill(take depths: List<Depth>, electrons: Size) -> Filling {
   claim result.electrons.sum() == electrons
 
   // Only this level can be partly filled. Those below it are full, and those above it are empty.
-  frontier = level_around(depths, min(electrons / 2, depths.size - 1))
-  below = List.filled(frontier.start, Occupancy(2))
-  within = spread(electrons - 2 * frontier.start, frontier.size())
-  above = List.filled(depths.size - frontier.end, Occupancy(0))
+  boundary = level_around(depths, min(electrons / 2, depths.size - 1))
+  below = List.filled(boundary.start, Occupancy(2))
+  within = spread(electrons - 2 * boundary.start, boundary.size())
+  above = List.filled(depths.size - boundary.end, Occupancy(0))
   Filling { depths, electrons: below + within + above }
 }
 

@@ -7,12 +7,13 @@ import ./molecule { Bond, Molecule }
 // Where the π electrons are: a net charge for each atom, and a π bond order for each bond.
 pub data Density { charges: List<F64>, orders: List<F64> }
 
+// The highest occupied level, and each atom's share of it.
+pub data Frontier { level: Level, shares: List<F64> }
+
 pub data Solution {
   filling: Filling,
   density: Density,
-
-  // Each atom's share of the highest occupied orbital, or none if there are no electrons.
-  frontier_shares: List<F64>?,
+  frontier: Frontier?,  // It's none if there are no electrons.
 }
 
 // In ångströms for each unit of π bond order, from Coulson and Gołębiewski.
@@ -76,9 +77,11 @@ pub fn solve(molecule: Molecule, take matrix: Matrix) -> Solution {
   claim result.filling.electrons.size == molecule.atoms.size
   claim result.filling.electrons.sum()
     == molecule.atoms.sum(atom => atom.electrons) - molecule.charge
-  claim (result.frontier_shares is none) == (molecule.electrons == 0)
-  claim if result.frontier_shares is some(shares) {
-    shares.size == molecule.atoms.size and every share in shares { not (share < 0.0) }
+  claim (result.frontier is none) == (molecule.electrons == 0)
+  claim if result.frontier is some(Frontier { level, shares }) {
+    level == result.filling.highest_occupied()
+      and shares.size == molecule.atoms.size
+      and every share in shares { not (share < 0.0) }
   }
 
   // Rounding errors depend on the order of the arithmetic, and charges that oscillate magnify them.
@@ -88,7 +91,8 @@ pub fn solve(molecule: Molecule, take matrix: Matrix) -> Solution {
     filling.fill(orbitals.map(orbital => filling.depth_of(orbital.value)), molecule.electrons)
   Solution {
     density: density_of(molecule, orbitals, filled),
-    frontier_shares: filled.highest_occupied().map(level => shares_of(orbitals, level)),
+    frontier: filled.highest_occupied()
+      .map(level => Frontier { level, shares: shares_of(orbitals, level) }),
     filling: filled,
   }
 }
@@ -110,14 +114,14 @@ fn density_of(molecule: Molecule, orbitals: [Eigenpair], filled: Filling) -> Den
   var charges = molecule.atoms.map(atom => F64(atom.electrons))
   var orders = List.filled(molecule.bonds.size, 0.0)
   for level in filled.levels() {
-    // Any mix of a level's orbitals is as good as the one that we found. Only an even share of its
-    // electrons gives the same density for every mix.
-    share = F64(filled.electrons_in(level).sum()) / F64(level.size())
+    // Any mix of a level's orbitals is as good as the one that we found. Only spreading its
+    // electrons evenly gives the same density for every mix.
+    per_orbital = F64(filled.electrons_in(level).sum()) / F64(level.size())
     for orbital in orbitals[level.start..level.end] {
-      for at, weight in orbital.vector { charges[at] -= share * weight * weight }
+      for at, weight in orbital.vector { charges[at] -= per_orbital * weight * weight }
       for at, bond in molecule.bonds {
         // The parentheses make it round the same way whichever atom was listed first.
-        orders[at] += share * (orbital.vector[bond.from] * orbital.vector[bond.to])
+        orders[at] += per_orbital * (orbital.vector[bond.from] * orbital.vector[bond.to])
       }
     }
   }

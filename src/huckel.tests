@@ -57,7 +57,7 @@ test "a partly filled level leaves every atom of a ring alike" {
 }
 
 fn plain_shares(molecule: Molecule) -> List<F64> {
-  solve_plain(molecule).frontier_shares else panic("no electrons")
+  solve_plain(molecule).frontier?.shares else panic("no electrons")
 }
 
 test "the shares of a chain's highest orbital follow a sine wave" {
@@ -88,7 +88,7 @@ test "shares add up to 1, are never negative and are equal for twins, at any cha
   for drawn in [samples.random_molecule(seed), samples.random_look_alikes(seed)] {
     for electrons in 0..=2 * drawn.atoms.size {
       molecule = Molecule(drawn.atoms, drawn.bonds, drawn.charge + drawn.electrons - electrons)
-      samples.expect_sound_shares(molecule, solve_plain(molecule).frontier_shares)
+      samples.expect_sound_shares(molecule, solve_plain(molecule).frontier?.shares)
     }
   }
 }
@@ -100,7 +100,7 @@ test "the plain method agrees with the model" (seed: u64) {
   expect solved.filling.electrons.map(count => Int(count)) == wanted.electrons
   expect are_near(solved.density.charges, wanted.charges, 1e-9)
   expect are_near(solved.density.orders, wanted.orders, 1e-9)
-  expect are_near(solved.frontier_shares else [], wanted.frontier_shares, 1e-9)
+  expect are_near(solved.frontier?.shares else [], wanted.frontier_shares, 1e-9)
 }
 
 test "which end of a bond is listed first doesn't even change the rounding" {

@@ -95,12 +95,12 @@ pub fn round(molecule: Molecule, charges: [F64], orders: [F64]) -> Round {
   // The highest orbital's shares are where the last electron is, if it's spread over its level.
   last_electron = all.map(i => if last_level.has(i) { 1.0 / F64(last_level.size) } else { 0.0 })
 
-  shares = peers.map(level => F64(level.sum(j => electrons[j])) / F64(level.size))
-  new_orders = molecule.bonds.map(bond => shared(orbitals, shares, bond.from, bond.to))
+  per_orbital = peers.map(level => F64(level.sum(j => electrons[j])) / F64(level.size))
+  new_orders = molecule.bonds.map(bond => density(orbitals, per_orbital, bond.from, bond.to))
   Round {
     levels: orbitals.map(orbital => orbital.level),
     electrons,
-    charges: all.map(i => F64(atoms[i].electrons) - shared(orbitals, shares, i, i)),
+    charges: all.map(i => F64(atoms[i].electrons) - density(orbitals, per_orbital, i, i)),
     orders: new_orders,
     lengths: List.filled_by(new_orders.size, i => {
       atoms[molecule.bonds[i].from].radius
@@ -110,7 +110,7 @@ pub fn round(molecule: Molecule, charges: [F64], orders: [F64]) -> Round {
     frontier_shares: if last_level.is_empty() {
       []
     } else {
-      all.map(i => shared(orbitals, last_electron, i, i))
+      all.map(i => density(orbitals, last_electron, i, i))
     },
     frontier_orbitals: last_level.size,
   }
@@ -148,8 +148,11 @@ pub fn history(molecule: Molecule, rounds: Int) -> List<List<F64>> {
   found
 }
 
-fn shared(orbitals: [Orbital], shares: [F64], a: Int, b: Int) -> F64 {
+fn density(orbitals: [Orbital], per_orbital: [F64], a: Int, b: Int) -> F64 {
   var total = 0.0
-  for i, orbital in orbitals { total += shares[i] * orbital.weights[a] * orbital.weights[b] }
+  for i, orbital in orbitals {
+    total += per_orbital[i] * orbital.weights[a] * orbital.weights[b]
+  }
+
   total
 }

@@ -3,7 +3,7 @@ import printf
 import unicode
 import ./diagram
 import ./figures
-import ./huckel { Solution }
+import ./huckel { Frontier, Solution }
 import ./molecule { Bond, Molecule }
 import ./ring_search { Ring, RingSize }
 import ./rings { Verdict }
@@ -64,13 +64,13 @@ pub proof fn frontier_only_adds(
 
   claim if plain(name, molecule, solution, without) returns usual
       and plain(name, molecule, solution, with_shares) returns longer {
-    longer == usual + "\n" + ranked_shares(molecule, solution)
+    longer == usual + "\n" + ranked_shares(molecule, solution.frontier)
   }
 
   claim if repeated(name, molecule, outcome, without) returns usual
       and repeated(name, molecule, outcome, with_shares) returns longer {
     match outcome {
-      :settled(found, _) => longer == usual + "\n" + ranked_shares(molecule, found)
+      :settled(found, _) => longer == usual + "\n" + ranked_shares(molecule, found.frontier)
       :unsettled(_, _) => longer == usual
     }
   }
@@ -95,7 +95,7 @@ fn below_diagram(molecule: Molecule, solution: Solution, extras: Extras) -> Text
     ranked_sites(molecule, solution.density.charges),
   ])
 
-  if extras.frontier { usual + "\n" + ranked_shares(molecule, solution) } else { usual }
+  if extras.frontier { usual + "\n" + ranked_shares(molecule, solution.frontier) } else { usual }
 }
 
 // Puts a blank line between the sections that aren't empty.
@@ -257,9 +257,9 @@ fn ranked_sites(molecule: Molecule, charges: [F64]) -> Text {
     + indented_table(rows, [:right, :left, :right, :right])
 }
 
-fn ranked_shares(molecule: Molecule, solution: Solution) -> Text {
+fn ranked_shares(molecule: Molecule, frontier: Frontier?) -> Text {
   title = "Largest share of the highest occupied orbital"
-  shares = solution.frontier_shares else return "{title}: none, with no π electrons\n"
+  Frontier { level, shares } = frontier else return "{title}: none, with no π electrons\n"
   ranking = sites.rank_shares(shares)
   var rows: List<List<Text>> = [["rank", "atom", "share"]]
   for site in ranking {
@@ -268,7 +268,6 @@ fn ranked_shares(molecule: Molecule, solution: Solution) -> Text {
 
   var text = "{title}: {leaders(molecule, ranking)}\n"
   text.add(indented_table(rows, [:right, :left, :right]))
-  level = solution.filling.highest_occupied() else panic("the shares come from a level")
   if level.size() > 1 {
     text.add("  That level has {level.size()} orbitals of equal energy, ")
     text.add("so each share is their mean.\n")

@@ -151,8 +151,8 @@ test "a report shows what the model finds for each kind of atom" {
 test "renumbering the atoms changes no printed share or rank" (seed: u64, shuffle: u64) {
   for molecule in [samples.random_molecule(seed), samples.random_look_alikes(seed)] {
     (shuffled, places) = samples.renumbered(molecule, shuffle)
-    before = printed.shares(ranked_shares(molecule, huckel.solve_plain(molecule)))
-    after = printed.shares(ranked_shares(shuffled, huckel.solve_plain(shuffled)))
+    before = printed.shares(ranked_shares(molecule, huckel.solve_plain(molecule).frontier))
+    after = printed.shares(ranked_shares(shuffled, huckel.solve_plain(shuffled).frontier))
     (old_names, new_names) = (labels(molecule), labels(shuffled))
     expect before.rows.size == after.rows.size and before.remarks == after.remarks
     for row in before.rows {

@@ -74,8 +74,8 @@ fn expect_agrees_with_model(molecule: Molecule, solution: Solution) {
   expect are_near(density.orders, again.orders, 1e-6)
   expect are_near(lengths(molecule), again.lengths, 1e-6)
   expect (density.charges.sum() - F64(molecule.charge)).abs() < 1e-12
-  expect are_near(solution.frontier_shares else [], again.frontier_shares, 1e-6)
-  samples.expect_sound_shares(molecule, solution.frontier_shares)
+  expect are_near(solution.frontier?.shares else [], again.frontier_shares, 1e-6)
+  samples.expect_sound_shares(molecule, solution.frontier?.shares)
 }
 
 test "what's called settled agrees with its own orbitals, by a plain model" (seed: u64) {
@@ -102,8 +102,8 @@ fn expect_same_when_renumbered(molecule: Molecule, shuffle: u64) {
       expect a.filling == b.filling and a_rounds == b_rounds
       expect are_near(a.density.charges, places.map(place => b.density.charges[place]), 1e-8)
       expect are_near(a.density.orders, bond_places.map(place => b.density.orders[place]), 1e-8)
-      moved_back = b.frontier_shares.map(shares => places.map(place => shares[place]))
-      expect are_near(a.frontier_shares else [], moved_back else [], 1e-8)
+      moved_back = b.frontier.map(frontier => places.map(place => frontier.shares[place]))
+      expect are_near(a.frontier?.shares else [], moved_back else [], 1e-8)
     }
     (:unsettled(a, _), :unsettled(b, _)) => {
       expect are_near(a.map(swing => swing.low), places.map(place => b[place].low), 1e-8)
