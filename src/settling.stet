@@ -60,7 +60,8 @@ pub fn settle(molecule: Molecule, max_rounds: Rounds = default_rounds) -> Outcom
     :unsettled(swings, rounds) => rounds == max_rounds and swings.size == molecule.atoms.size
   }
 
-  var assumed = with_equal_twins(huckel.solve_plain(molecule).density, molecule.symmetry)
+  var assumed =
+    with_twins_and_look_alikes_evened(huckel.solve_plain(molecule).density, molecule.symmetry)
   var step = largest_step
   var last_mismatch = List.filled(molecule.atoms.size + molecule.bonds.size, 0.0)
   var swings =
@@ -80,7 +81,7 @@ pub fn settle(molecule: Molecule, max_rounds: Rounds = default_rounds) -> Outcom
     if round > max_rounds / 2 { widen(edit swings, solution.density.charges) }
 
     step = next_step(step, last_mismatch, mismatch)
-    target = with_equal_twins(solution.density, molecule.symmetry)
+    target = with_twins_and_look_alikes_evened(solution.density, molecule.symmetry)
     move_toward(edit assumed.charges, target.charges, step)
     move_toward(edit assumed.orders, target.orders, step)
     last_mismatch = mismatch
@@ -104,25 +105,27 @@ fn move_toward(edit values: [F64], targets: [F64], step: F64) {
   for at, target in targets { values[at] += step * (target - values[at]) }
 }
 
-// In some symmetric molecules the feedback would multiply the slightest difference between twins,
-// until it bent the molecule to a side that rounding had chosen.
-fn with_equal_twins(take density: Density, symmetry: Symmetry) -> Density {
-  even_out(edit density.charges, symmetry.atom_twins, F64.infinity())
-  even_out(edit density.orders, symmetry.bond_twins, F64.infinity())
-  even_out(edit density.charges, symmetry.atom_looks, noise_between_look_alikes)
-  even_out(edit density.orders, symmetry.bond_looks, noise_between_look_alikes)
+// Makes twins exactly equal, and look-alikes too if only rounding could have set them apart. In
+// some molecules the feedback would multiply the slightest difference between them, until it bent
+// the molecule to a side that rounding had chosen.
+fn with_twins_and_look_alikes_evened(take density: Density, symmetry: Symmetry) -> Density {
+  even_out(edit density.charges, symmetry.atom_twins)
+  even_out(edit density.orders, symmetry.bond_twins)
+  even_out(edit density.charges, symmetry.atom_looks, only_within: noise_between_look_alikes)
+  even_out(edit density.orders, symmetry.bond_looks, only_within: noise_between_look_alikes)
   density
 }
 
-// Gives their mean to values of one class that are within `noise` of each other. Adding them up in
-// rising order rounds alike for every listing.
-fn even_out(edit values: [F64], classes: [Int], noise: F64) {
+// Gives their mean to all the values of a class, or with `only_within`, to each group of them that
+// are that close together. Adding them up in rising order rounds alike for every listing.
+fn even_out(edit values: [F64], classes: [Int], only_within: F64? = none) {
   rising = List.filled_by(values.size, at => at).sorted_by(at => (classes[at], values[at]))
   var start = 0
   for end in 1..=rising.size {
     if rising.get(end) is some(next) {
       lowest = rising[start]
-      if classes[next] == classes[lowest] and values[next] - values[lowest] <= noise { continue }
+      is_apart = only_within is some(limit) and values[next] - values[lowest] > limit
+      if classes[next] == classes[lowest] and not is_apart { continue }
     }
 
     alike = rising[start..end]

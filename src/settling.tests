@@ -181,6 +181,13 @@ test "bonds that are twins are kept alike, so that their molecule settles" {
   expect settle(samples.renumbered(molecule, u64(each(0..8))).0) is :settled(_, _)
 }
 
+test "a class is evened out whole, unless it's only to be evened within a limit" {
+  var whole = [1.0, 5.0, 2.0, 9.0], close = [1.0, 5.0, 2.0, 9.0]
+  even_out(edit whole, [0, 1, 0, 0])
+  even_out(edit close, [0, 1, 0, 0], only_within: 1.0)
+  expect whole == [4.0, 5.0, 4.0, 4.0] and close == [1.5, 5.0, 1.5, 9.0]
+}
+
 test "bonds that only look alike may differ" {
   rings = molecule_of("O: C C ".repeat(3), "1-2-3-1 4-5-6-4 7-8-9-7 2-6 5-9 8-3", 2)
   expect_agrees_with_model(rings, settled(rings))

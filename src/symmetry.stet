@@ -13,8 +13,9 @@ pub data Symmetry {
   atom_twins: List<Int>,
   bond_twins: List<Int>,
 
-  // For each atom, and each bond, a number that it shares with those that have the same distances
-  // and neighbors. Twins always do, but so may others.
+  // For each atom, and each bond, a number that it has in common with its look-alikes: those with
+  // the same distances and neighbors. Twins are always look-alikes, but look-alikes needn't be
+  // twins.
   atom_looks: List<Int>,
   bond_looks: List<Int>,
 }
