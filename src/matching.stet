@@ -21,7 +21,7 @@ pub fn Weights.new(molecule: Molecule) -> Weights {
 
   Weights {
     matrix: huckel.plain_matrix(molecule).map(row => row.map(in_units)),
-    neighbors: molecule.neighbors(),
+    neighbors: molecule.neighbors,
   }
 }
 

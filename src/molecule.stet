@@ -11,12 +11,14 @@ pub type Molecule {
   pub readonly bonds: List<Bond>,
   pub readonly charge: Int,
   pub readonly electrons: Size,
+  pub readonly neighbors: List<List<Size>>,  // For each atom, the atoms that it's bonded to.
   pub readonly symmetry: Symmetry,
 }
   claim @electrons == @atoms.sum(atom => atom.electrons) - @charge
   claim not @atoms.is_empty() and @electrons <= 2 * @atoms.size
   claim are_sound(@atoms, @bonds)
   claim is_one_piece(@atoms.size, @bonds)
+  claim are_neighbors(@atoms.size, @bonds, @neighbors)
 
 // Each bond joins two different atoms that exist, no two join the same pair, and no atom has more
 // than its kind can.
@@ -34,6 +36,17 @@ pub spec fn are_sound(atoms: [Atom], bonds: [Bond]) -> Bool {
 
 spec fn joins(bond: Bond, a: Int, b: Int) -> Bool {
   (bond.from == a and bond.to == b) or (bond.from == b and bond.to == a)
+}
+
+pub spec fn are_bonded(bonds: [Bond], a: Int, b: Int) -> Bool {
+  any i in 0..bonds.size { joins(bonds[i], a, b) }
+}
+
+// Each atom has a list, with all the atoms that it's bonded to and no others.
+pub spec fn are_neighbors(atom_count: Int, bonds: [Bond], neighbors: [List<Size>]) -> Bool {
+  neighbors.size == atom_count and every at in 0..atom_count {
+    every other: Size { neighbors[at].has(other) == are_bonded(bonds, at, other) }
+  }
 }
 
 // However the atoms are put on two sides, either a bond crosses between them or one side is empty.
@@ -89,23 +102,26 @@ pub fn Molecule.new(take atoms: List<Atom>, take bonds: List<Bond>, charge: Int)
       and 0 <= (old atoms).sum(atom => atom.electrons) - charge <= 2 * (old atoms).size)
 
   if atoms.is_empty() { fail Flaw.no_atoms }
-  check_bonds(atoms, bonds)
+  neighbors = check_bonds(atoms, bonds)
   check_connected(atoms.size, bonds)
 
   supplied = atoms.sum(atom => atom.electrons)
   lowest = supplied - 2 * atoms.size
   if not (lowest <= charge <= supplied) { fail Flaw.impossible_charge(lowest, supplied) }
   Molecule {
-    symmetry: symmetry.of(atoms, bonds),
+    symmetry: symmetry.of(atoms, bonds, neighbors),
     atoms,
     bonds,
     charge,
     electrons: supplied - charge,
+    neighbors,
   }
 }
 
-fn check_bonds(atoms: [Atom], bonds: [Bond]) {
+// Returns each atom's neighbors, which it has to gather anyway.
+fn check_bonds(atoms: [Atom], bonds: [Bond]) -> List<List<Size>> {
   claim succeeds == are_sound(atoms, bonds)
+  claim if succeeds { are_neighbors(atoms.size, bonds, result) }
 
   var neighbors = List.filled(atoms.size, List<Size>())
   for done, bond in bonds {
@@ -116,7 +132,7 @@ fn check_bonds(atoms: [Atom], bonds: [Bond]) {
     }
 
     invariant every at in 0..atoms.size {
-      every other in 0..atoms.size {
+      every other: Size {
         neighbors[at].has(other) == any i in 0..done { joins(bonds[i], at, other) }
       }
     }
@@ -130,7 +146,15 @@ fn check_bonds(atoms: [Atom], bonds: [Bond]) {
       if neighbors[at].size == atoms[at].max_bonds { fail Flaw.too_many_bonds(atoms[at], at) }
       neighbors[at].push(other)
     }
+
+    // Without this step, proving that the bonds so far are sound takes a long search.
+    prove every at in 0..atoms.size {
+      bonds[..done + 1].count(each => each.from == at or each.to == at) == neighbors[at].size
+        and neighbors[at].size <= atoms[at].max_bonds
+    }
   }
+
+  neighbors
 }
 
 // The method would move electrons between separate pieces as if they were bonded.
@@ -159,29 +183,3 @@ fn check_connected(atom_count: Size, bonds: [Bond]) {
 }
 
 pub fn Molecule.label(self, at: Size) -> Text { @atoms[at].label(at) }
-
-pub spec fn are_bonded(bonds: [Bond], a: Int, b: Int) -> Bool {
-  any i in 0..bonds.size { joins(bonds[i], a, b) }
-}
-
-// For each atom, the atoms that it's bonded to.
-pub fn Molecule.neighbors(self) -> List<List<Size>> {
-  claim result.size == @atoms.size
-  claim every at in 0..@atoms.size {
-    every other: Size { result[at].has(other) == are_bonded(@bonds, at, other) }
-  }
-
-  var neighbors = List.filled(@atoms.size, List<Size>())
-  for done, bond in @bonds {
-    invariant every at in 0..@atoms.size {
-      every other: Size {
-        neighbors[at].has(other) == any i in 0..done { joins(@bonds[i], at, other) }
-      }
-    }
-
-    neighbors[bond.from].push(bond.to)
-    neighbors[bond.to].push(bond.from)
-  }
-
-  neighbors
-}

@@ -33,7 +33,7 @@ pub fn find(molecule: Molecule, max_size: Int, limit: Size) -> List<Ring> {
     }
   }
 
-  search = Search { molecule, neighbors: molecule.neighbors(), max_size, limit }
+  search = Search { molecule, max_size, limit }
   var found = Set<Ring>()
   for start in 0..molecule.atoms.size {
     invariant every ring: Ring {
@@ -52,13 +52,7 @@ pub fn find(molecule: Molecule, max_size: Int, limit: Size) -> List<Ring> {
   found.keys().sorted_by(ring => (ring.size, ring[..]))
 }
 
-type Search { molecule: read Molecule, neighbors: List<List<Size>>, max_size: Int, limit: Size }
-  claim @neighbors.size == @molecule.atoms.size
-  claim every at in 0..@neighbors.size {
-    every other: Size {
-      @neighbors[at].has(other) == are_bonded(@molecule.bonds, at, other)
-    }
-  }
+type Search { molecule: read Molecule, max_size: Int, limit: Size }
 
 // Whether `ring` is one to find, and begins with `path`.
 spec fn Search.leads_to(self, path: [Size], ring: [Size]) -> Bool {
@@ -88,7 +82,7 @@ fn Search.extend(self, path: [Size], edit found: Set<Ring>) {
   last = path[path.size - 1]
   if path.size >= 3 and @closes(path, last) { found.add(path) }
 
-  for done, next in @neighbors[last] {
+  for done, next in @molecule.neighbors[last] {
     invariant found.size >= old found.size
     invariant every ring: Ring {
       if (old found).has(ring) { found.has(ring) }
@@ -101,7 +95,7 @@ fn Search.extend(self, path: [Size], edit found: Set<Ring>) {
     invariant if found.size <= @limit {
       every ring: Ring {
         if @leads_to(path, ring)
-            and (ring.size == path.size or @neighbors[last][..done].has(ring[path.size])) {
+            and (ring.size == path.size or @molecule.neighbors[last][..done].has(ring[path.size])) {
           found.has(ring)
         }
       }
@@ -117,7 +111,7 @@ fn Search.extend(self, path: [Size], edit found: Set<Ring>) {
 
 // Whether a ring that begins with `path` may end with `atom`.
 fn Search.closes(self, path: [Size], atom: Size) -> Bool {
-  atom > path[1] and @neighbors[atom].has(path[0])
+  atom > path[1] and @molecule.neighbors[atom].has(path[0])
 }
 
 // Whether any ring that's small enough begins with `path`, by a breadth-first search. Without this,
@@ -130,7 +124,7 @@ fn Search.can_close(self, path: [Size]) -> Bool {
     every ring: Ring { not @leads_to(path, ring) }
   }
 
-  var is_seen = List.filled_by(@neighbors.size, atom => atom < path[0])
+  var is_seen = List.filled_by(@molecule.neighbors.size, atom => atom < path[0])
   for done, atom in path {
     invariant every at in 0..is_seen.size { is_seen[at] == (at < path[0] or path[..done].has(at)) }
 
@@ -139,7 +133,7 @@ fn Search.can_close(self, path: [Size]) -> Bool {
 
   var ends: List<Size> = [path[path.size - 1]], size = path.size
   while size <= @max_size and not ends.is_empty() {
-    invariant is_seen.size == @neighbors.size and size >= path.size
+    invariant is_seen.size == @molecule.neighbors.size and size >= path.size
     invariant every ring: Ring {
       if @leads_to(path, ring) { is_followed(ring, path.size - 1, size - 1, is_seen, ends) }
     }
@@ -161,16 +155,17 @@ fn Search.can_close(self, path: [Size]) -> Bool {
 
 // The neighbors of `ends` that hadn't been seen, and now have.
 fn Search.step_from(self, ends: [Size], edit is_seen: [Bool]) -> List<Size> {
-  proved require is_seen.size == @neighbors.size and every atom in ends { atom < is_seen.size }
+  proved require is_seen.size == @molecule.neighbors.size
+    and every atom in ends { atom < is_seen.size }
   claim every atom in result { atom < is_seen.size and not (old is_seen)[atom] }
   claim every at in 0..is_seen.size { is_seen[at] == ((old is_seen)[at] or result.has(at)) }
   claim every atom in ends {
-    every other in @neighbors[atom] { is_seen[other] }
+    every other in @molecule.neighbors[atom] { is_seen[other] }
   }
 
   var fresh = List<Size>()
   for atom in ends {
-    for other in @neighbors[atom] {
+    for other in @molecule.neighbors[atom] {
       if not is_seen[other] { fresh.push(other) }
       is_seen[other] = true
     }

@@ -99,15 +99,7 @@ pub fn huckels_rule(molecule: Molecule) -> ElectronCount? {
 }
 
 // Whether the molecule is one ring with nothing attached.
-fn is_bare_ring(molecule: Molecule) -> Bool {
-  var bond_counts = List.filled(molecule.atoms.size, 0)
-  for bond in molecule.bonds {
-    bond_counts[bond.from] += 1
-    bond_counts[bond.to] += 1
-  }
-
-  bond_counts.all(count => count == 2)
-}
+fn is_bare_ring(molecule: Molecule) -> Bool { molecule.neighbors.all(bonded => bonded.size == 2) }
 
 fn closing_bond(matrix: eigen.Matrix) -> Bond {
   var pieces = graph.UnionFind.new()

@@ -26,8 +26,8 @@ type Ranking = List<Int>
 // A way to map the molecule onto itself: for each atom, or each bond, the one whose place it takes.
 type Mapping = List<Int>
 
-pub fn of(atoms: [Atom], bonds: [Bond]) -> Symmetry {
-  skeleton = skeleton_of(atoms.size, bonds)
+pub fn of(atoms: [Atom], bonds: [Bond], neighbors: [List<Size>]) -> Symmetry {
+  skeleton = Graph.of_lists(neighbors.map(bonded => bonded.map(at => Int(at))))
   traits = List.filled_by(atoms.size, at => (-total_distance(skeleton, at), Int(atoms[at])))
   looks = refine(skeleton, ranks(traits))
   var mappings = List<Mapping>()
@@ -160,16 +160,6 @@ fn surroundings(skeleton: Graph, ranked: Ranking) -> List<List<Int>> {
   List.filled_by(ranked.size, at => {
     [ranked[at]] + skeleton.successors(at).map(neighbor => ranked[neighbor]).sorted()
   })
-}
-
-fn skeleton_of(atom_count: Size, bonds: [Bond]) -> Graph {
-  var neighbors = List.filled(atom_count, List<Int>())
-  for bond in bonds {
-    neighbors[bond.from].push(bond.to)
-    neighbors[bond.to].push(bond.from)
-  }
-
-  Graph.of_lists(neighbors)
 }
 
 // How many bonds lie between an atom and each of the others, added up.
