@@ -30,12 +30,11 @@ None.
 - An unsettled report shows only the range that each atom's charge moved in, even if only the bonds are drifting. It has no levels, bonds, ring stability, table of rings or shares.
 
 ### Sites and shares
-- Sites are ranked by net π charge, most negative first, and not by their count of π electrons. Boron brings no electron, so it's ranked as if its charge were 1 higher.
-- Both tables list every atom, and the largest share comes first. Atoms that tie to three places have the same rank, and are listed in the order of their numbers. The heading names the atoms of rank 1, or says "all alike" if that's every atom.
+- The tables of sites and of shares list every atom, and the largest share comes first. Atoms that tie to three places have the same rank, and are listed in the order of their numbers. The heading names the atoms of rank 1, or says "all alike" if that's every atom.
 - With no π electrons, the section of shares is one line that says so.
 
 ### Rings
-- A resonance energy or a ring's effect within 0.05|β| of zero, before rounding, is called "not aromatic". Both figures follow `--charge`.
+- A verdict is decided before rounding, and a ring's effect has the same threshold as the resonance energy.
 - The energy for each π electron is worked out before any rounding, and is left out if there are no π electrons.
 - Hückel's 4n + 2 rule is only mentioned for a ring with nothing attached and an even number of electrons, and not if every orbital is empty or every orbital is full. If the verdict is "not aromatic", the next line says that the rule gives the direction and not the size, for 4n as for 4n + 2.
 - A ring is written from its lowest-numbered atom, toward the lower of that atom's two neighbors in it. Rows are ordered by size, and then by those numbers in turn.

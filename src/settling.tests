@@ -59,6 +59,26 @@ test "an electron that keeps hopping between two levels never settles" {
   expect rounds >= 100 and swings.any(swing => swing.high - swing.low > 0.1)
 }
 
+test "README.md's molecule with two settled answers gets the one that it says" {
+  molecule = molecule_of("C C C C C C C C", "1-2-3-4-5-6-7-8-2 5-8")
+  [_, _, _, _, c5_c6, c6_c7, c7_c8, _, c5_c8] =
+    settled(molecule).density.orders else panic("it has nine bonds")
+  expect min(c5_c6, c7_c8) > 0.8 and max(c6_c7, c5_c8) < 0.2
+
+  // Started with the small ring's double bonds the other way, the model keeps them there.
+  var charges = List.filled(8, 0.0)
+  var orders: List<F64> = [0.9, 0.3, 0.9, 0.4, 0.0, 1.0, 0.0, 0.3, 0.9]
+  for _ in 0..200 {
+    found = model.round(molecule, charges, orders)
+    move_toward(edit charges, found.charges, 0.3)
+    move_toward(edit orders, found.orders, 0.3)
+  }
+
+  second = model.round(molecule, charges, orders)
+  expect are_near(second.charges + second.orders, charges + orders, 1e-9)
+  expect are_near(orders[4..], [0.034, 0.988, 0.05, 0.356, 0.853], 0.0005)
+}
+
 test "a run that's stopped early isn't called settled" {
   :settled(_, needed) = settle(azulene()) else panic("it didn't settle")
   expect settle(azulene(), needed) is :settled(_, _)

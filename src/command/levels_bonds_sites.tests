@@ -30,10 +30,10 @@ test "the ends of the allyl anion are its richest sites" {
   expect run_tool("--plain", input: "{allyl}charge -1").stdout.ends_with(expected)
 }
 
-test "pyrrole's report is the one that README.md shows" {
-  shown = readme.block("Pyrrole: ")
-  expect run_tool("", input: "name Pyrrole\natoms N: C C C C\nbonds 1-2-3-4-5-1")
-    == CommandResult { stdout: shown }
+test "pyrrole's file and its report are the ones that README.md shows" {
+  file = inputs.example("pyrrole.txt")
+  expect readme.block("# The nitrogen") == file
+  expect run_tool("molecule.txt", file: file) == CommandResult { stdout: readme.block("Pyrrole: ") }
 }
 
 test "benzene's report is the same from a file and from standard input" {

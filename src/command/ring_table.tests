@@ -3,6 +3,7 @@ import server/scenarios { CommandResult }
 import ../inputs { azulene, benzene, carbons, indolyl, path }
 import ../main { run_tool }
 import ../printed
+import ../readme
 import ./ring_stability { about_rings, stability }
 
 with scenarios
@@ -20,6 +21,11 @@ test "azulene owes most of its stability to its rim" {
          7  +0.008  not aromatic  C4-C5-C6-C7-C8-C9-C10
         10  +0.148  aromatic      C1-C2-C3-C4-C5-C6-C7-C8-C9-C10
     """
+}
+
+test "azulene's table of rings is the one that README.md shows" {
+  expect about_rings("--rings 10", inputs.example("azulene.txt")) + "\n"
+    == readme.block("Ring stability")
 }
 
 test "one ring may help while another hurts" {
