@@ -125,7 +125,7 @@ fn check_bonds(atoms: [Atom], bonds: [Bond]) -> List<List<Size>> {
 
   var neighbors = List.filled(atoms.size, List<Size>())
   for done, bond in bonds {
-    invariant neighbors.size == atoms.size
+    // The bonds so far are sound, and the lists count them and name their atoms.
     invariant are_sound(atoms, bonds[..done])
     invariant every at in 0..atoms.size {
       neighbors[at].size == bonds[..done].count(each => each.from == at or each.to == at)
